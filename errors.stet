@@ -1,0 +1,18 @@
+// Why a call was refused. A call that fails has changed nothing in the memory.
+
+pub type Error =
+  | bad_geometry
+  | too_small(Size)  // This holds the number of bytes that are needed.
+  | not_formatted
+  | damaged
+
+Error is Shown {
+  fn text(self) -> Text {
+    match self {
+      :bad_geometry => "a device needs a writer, a sector of whole words, and at most 2^56 bytes"
+      :too_small(needed) => "the memory is too small, as the device needs {needed} bytes"
+      :not_formatted => "the memory doesn't hold a device"
+      :damaged => "the device's header, a log or the map is damaged"
+    }
+  }
+}
