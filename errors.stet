@@ -1,10 +1,12 @@
-// Why a call was refused. A call that fails has changed nothing in the memory.
+// Why a call was refused. A call that fails has changed no sector.
 
 pub type Error =
   | bad_geometry
   | too_small(Size)  // This holds the number of bytes that are needed.
   | not_formatted
   | damaged
+  | no_such_sector
+  | wrong_size
 
 Error is Shown {
   fn text(self) -> Text {
@@ -13,6 +15,8 @@ Error is Shown {
       :too_small(needed) => "the memory is too small, as the device needs {needed} bytes"
       :not_formatted => "the memory doesn't hold a device"
       :damaged => "the device's header, a log or the map is damaged"
+      :no_such_sector => "there's no such sector"
+      :wrong_size => "the bytes have to be exactly one sector"
     }
   }
 }

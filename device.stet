@@ -1,0 +1,83 @@
+// A translation table from sectors to physical blocks.
+
+import ./errors { Error }
+import ./layout { Geometry, Layout, header_size, log_incoming_at, log_sector_at, log_spare_at }
+import ./layout { magic, magic_at }
+import ./memory { Memory, word_size }
+
+// A format saves this much at a time, so that a simulated memory has few changes to remember.
+const page_size = 4096
+const zeros = [u8(0); page_size]
+
+pub type Device<M: Memory> { pub readonly memory: M, layout: Layout }
+
+// Erases the memory, and makes a device whose sectors are all zeros. A power cut during this leaves
+// what was there before, or the new device, or a memory that isn't formatted.
+pub fn Device.format(take memory: M, geometry: Geometry) -> Device<M> fails Error {
+  layout = Layout(geometry)
+  if layout.size > memory.size() { fail :too_small(layout.size) }
+
+  memory.store(magic_at, 0)
+  save(edit memory, magic_at, word_size)
+
+  layout.store_geometry(edit memory)
+  for writer in 0..geometry.writers {
+    spare = u64(geometry.sectors + writer)
+    memory.store(log_sector_at(writer), 0)
+    memory.store(log_incoming_at(writer), spare)
+    memory.store(log_spare_at(writer), spare)
+  }
+
+  save(edit memory, 0, layout.entry_at(0))
+
+  for first in 0..geometry.sectors by page_size / word_size {
+    end = min(first + page_size / word_size, geometry.sectors)
+    for sector in first..end { memory.store(layout.entry_at(sector), u64(sector)) }
+    save(edit memory, layout.entry_at(first), (end - first) * word_size)
+  }
+
+  for at in layout.block_at(0)..layout.size by page_size {
+    size = min(page_size, layout.size - at)
+    memory.write(at, zeros[..size])
+    save(edit memory, at, size)
+  }
+
+  memory.store(magic_at, magic)
+  save(edit memory, magic_at, word_size)
+  Device { memory, layout }
+}
+
+// Opens the device that a memory holds.
+pub fn Device.recover(take memory: M) -> Device<M> fails Error {
+  layout = Layout.load(memory)
+  Device { memory, layout }
+}
+
+// Gives the memory back as it is.
+pub fn Device.into_memory(take self) -> M { take @memory }
+
+pub fn Device.geometry(self) -> Geometry { @layout.geometry }
+
+// The physical block that a sector is mapped to.
+pub fn Device.block_of(self, sector: Int) -> Size fails Error {
+  if not 0 <= sector < @layout.geometry.sectors { fail :no_such_sector }
+  load_below(@memory, @layout.entry_at(sector), @layout.geometry.blocks())
+}
+
+// Reads a whole sector in one step.
+pub fn Device.read(self, sector: Int, edit into: [u8]) fails Error {
+  if into.size != @layout.geometry.sector_size { fail :wrong_size }
+  @memory.read(@layout.block_at(@block_of(sector)), edit into)
+}
+
+// Loads the number of a sector or a block, which mustn't be trusted to make an address.
+fn load_below<M: Memory>(memory: M, at: Int, limit: Int) -> Size fails Error {
+  word = memory.load(at)
+  if word >= u64(limit) { fail :damaged }
+  Size(word)
+}
+
+fn save<M: Memory>(edit memory: M, at: Int, size: Int) {
+  memory.flush(at, size)
+  memory.fence()
+}
