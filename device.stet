@@ -1,15 +1,27 @@
-// A translation table from sectors to physical blocks.
+// A translation table from sectors to physical blocks. A write goes to its writer's spare block,
+// which is then swapped with the sector's block, so that the old one is the next spare.
+
+part writing
 
 import ./errors { Error }
 import ./layout { Geometry, Layout, header_size, log_incoming_at, log_sector_at, log_spare_at }
-import ./layout { magic, magic_at }
+import ./layout { line_size, log_size, magic, magic_at }
 import ./memory { Memory, word_size }
 
 // A format saves this much at a time, so that a simulated memory has few changes to remember.
 const page_size = 4096
 const zeros = [u8(0); page_size]
 
-pub type Device<M: Memory> { pub readonly memory: M, layout: Layout }
+// Writers are numbered from 0.
+pub type Writer = distinct Int
+
+// What a step did. One that's `waiting` did nothing, since another has to move first.
+pub type Progress = working | waiting | done
+
+// The most bytes that one step may copy.
+pub type StepSize = Int where it >= 1
+
+pub type Device<M: Memory> { pub readonly memory: M, layout: Layout, writers: List<WriterState> }
 
 // Erases the memory, and makes a device whose sectors are all zeros. A power cut during this leaves
 // what was there before, or the new device, or a memory that isn't formatted.
@@ -44,13 +56,19 @@ pub fn Device.format(take memory: M, geometry: Geometry) -> Device<M> fails Erro
 
   memory.store(magic_at, magic)
   save(edit memory, magic_at, word_size)
-  Device { memory, layout }
+  Device.recover(memory)
 }
 
 // Opens the device that a memory holds.
 pub fn Device.recover(take memory: M) -> Device<M> fails Error {
   layout = Layout.load(memory)
-  Device { memory, layout }
+  var writers = List<WriterState>()
+  for writer in 0..layout.geometry.writers {
+    spare = load_below(memory, log_spare_at(writer), layout.geometry.blocks())
+    writers.push(WriterState { spare, bytes: List.filled(layout.geometry.sector_size, u8(0)) })
+  }
+
+  Device { memory, layout, writers }
 }
 
 // Gives the memory back as it is.
@@ -60,7 +78,7 @@ pub fn Device.geometry(self) -> Geometry { @layout.geometry }
 
 // The physical block that a sector is mapped to.
 pub fn Device.block_of(self, sector: Int) -> Size fails Error {
-  if not 0 <= sector < @layout.geometry.sectors { fail :no_such_sector }
+  @check_sector(sector)
   load_below(@memory, @layout.entry_at(sector), @layout.geometry.blocks())
 }
 
@@ -68,6 +86,10 @@ pub fn Device.block_of(self, sector: Int) -> Size fails Error {
 pub fn Device.read(self, sector: Int, edit into: [u8]) fails Error {
   if into.size != @layout.geometry.sector_size { fail :wrong_size }
   @memory.read(@layout.block_at(@block_of(sector)), edit into)
+}
+
+fn Device.check_sector(self, sector: Int) fails Error {
+  if not 0 <= sector < @layout.geometry.sectors { fail :no_such_sector }
 }
 
 // Loads the number of a sector or a block, which mustn't be trusted to make an address.

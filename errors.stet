@@ -7,6 +7,8 @@ pub type Error =
   | damaged
   | no_such_sector
   | wrong_size
+  | no_such_writer
+  | busy
 
 Error is Shown {
   fn text(self) -> Text {
@@ -17,6 +19,8 @@ Error is Shown {
       :damaged => "the device's header, a log or the map is damaged"
       :no_such_sector => "there's no such sector"
       :wrong_size => "the bytes have to be exactly one sector"
+      :no_such_writer => "there's no such writer"
+      :busy => "that writer hasn't finished its last sector"
     }
   }
 }

@@ -8,8 +8,12 @@ import ./layout
 import ./memory
 import ./simulated
 
+pub type StepSize = device.StepSize
+
 pub trait Memory = memory.Memory
 pub type SimulatedMemory = simulated.SimulatedMemory
 pub type Geometry = layout.Geometry
 pub type Device<M: Memory> = device.Device<M>
+pub type Writer = device.Writer
+pub type Progress = device.Progress
 pub type Error = errors.Error

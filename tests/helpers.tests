@@ -1,4 +1,4 @@
-import untearable { Device, Geometry, SimulatedMemory }
+import untearable { Device, Geometry, Progress, SimulatedMemory, Writer }
 
 pub type TestDevice = Device<SimulatedMemory>
 
@@ -26,4 +26,25 @@ pub fn save_word(edit memory: SimulatedMemory, at: Int, word: u64) {
   memory.store(at, word)
   memory.flush(at, 8)
   memory.fence()
+}
+
+// Steps a writer until it's done or has to wait, and says which.
+pub fn run_writer(edit device: TestDevice, writer: Writer) -> Progress {
+  loop {
+    progress = device.step_writer(writer)
+    if progress != :working { return progress }
+  }
+}
+
+pub fn write_in_steps(edit device: TestDevice, writer: Writer, sector: Int, bytes: [u8]) {
+  device.begin_write(writer, sector, bytes)
+  expect run_writer(edit device, writer) == :done
+}
+
+// Whether every physical block is either mapped once or is exactly one writer's spare.
+pub fn owns_each_block_once(device: TestDevice) -> Bool {
+  geometry = device.geometry()
+  mapped = List.filled_by(geometry.sectors, sector => Int(device.block_of(sector)))
+  spares = List.filled_by(geometry.writers, writer => Int(device.spare_of(Writer(writer))))
+  (mapped + spares).sorted() == List.filled_by(geometry.sectors + geometry.writers, block => block)
 }

@@ -1,0 +1,110 @@
+part of device
+
+// What a writer does in its next step. Each step either stores or saves, and never both.
+//
+// A write is committed by one word, when the log names the sector's old block as the spare. So the
+// new block and the rest of the log are saved before that word, and the map is changed after it.
+type Stage = idle | copy_bytes | note_swap | save_block | commit | save_commit | flip | save_flip
+
+type WriterState {
+  stage: Stage = :idle,
+  spare: Size,
+  sector: Size = 0,
+  bytes: List<u8>,
+  copied: Size = 0,
+  outgoing: Size = 0,  // The sector's old block, from the commit on.
+}
+
+// Whether the writer has its sector to itself. Two writers that swapped one sector at the same time
+// would both take its old block as their spare.
+fn WriterState.is_swapping(self) -> Bool { @stage is :save_commit | :flip | :save_flip }
+
+// Starts a write, which `step_writer` carries out. The device keeps its own copy of the bytes.
+pub fn Device.begin_write(edit self, writer: Writer, sector: Int, bytes: [u8]) fails Error {
+  @check_write(writer, sector, bytes)
+  edit state = @writers[Int(writer)]
+  state.bytes.copy_from(bytes)
+  state.sector = sector
+  state.copied = 0
+  state.stage = :copy_bytes
+}
+
+// Takes a writer's next step. Once that says `done`, the write will outlast any power cut, and
+// further steps do nothing. If the sector's map entry is damaged, it gives the write up and fails.
+pub fn Device.step_writer(edit self, writer: Writer, max_bytes: StepSize = line_size) -> Progress
+    fails Error {
+  number = @check_writer(writer)
+  if @must_wait(@writers[number]) { return :waiting }
+
+  edit state = @writers[number]
+  match state.stage {
+    :idle => {}
+    :copy_bytes => {
+      end = state.copied + min(max_bytes, state.bytes.size - state.copied)
+      @memory.write(@layout.block_at(state.spare) + state.copied, state.bytes[state.copied..end])
+      state.copied = end
+      if end == state.bytes.size { state.stage = :note_swap }
+    }
+    :note_swap => {
+      @memory.store(log_sector_at(number), u64(state.sector))
+      @memory.store(log_incoming_at(number), u64(state.spare))
+      state.stage = :save_block
+    }
+    :save_block => {
+      @memory.flush(@layout.block_at(state.spare), @layout.geometry.sector_size)
+      save(edit @memory, log_sector_at(number), log_size)
+      state.stage = :commit
+    }
+    :commit => {
+      entry_at = @layout.entry_at(state.sector)
+      state.outgoing = load_below(@memory, entry_at, @layout.geometry.blocks()) catch e {
+        state.stage = :idle
+        fail e
+      }
+
+      @memory.store(log_spare_at(number), u64(state.outgoing))
+      state.stage = :save_commit
+    }
+    :save_commit => {
+      save(edit @memory, log_spare_at(number), word_size)
+      state.stage = :flip
+    }
+    :flip => {
+      @memory.store(@layout.entry_at(state.sector), u64(state.spare))
+      state.stage = :save_flip
+    }
+    :save_flip => {
+      save(edit @memory, @layout.entry_at(state.sector), word_size)
+      state.spare = state.outgoing
+      state.stage = :idle
+    }
+  }
+
+  if state.stage == :idle { :done } else { :working }
+}
+
+// The physical block that no sector is mapped to, and that belongs to this writer.
+pub fn Device.spare_of(self, writer: Writer) -> Size fails Error {
+  state = @writers[@check_writer(writer)]
+  if state.stage == :save_flip { state.outgoing } else { state.spare }
+}
+
+fn Device.must_wait(self, state: WriterState) -> Bool {
+  state.stage == :commit and @is_being_swapped(state.sector)
+}
+
+fn Device.is_being_swapped(self, sector: Int) -> Bool {
+  @writers.any(state => state.sector == sector and state.is_swapping())
+}
+
+fn Device.check_writer(self, writer: Writer) -> Size fails Error {
+  if not 0 <= Int(writer) < @writers.size { fail :no_such_writer }
+  Int(writer)
+}
+
+fn Device.check_write(self, writer: Writer, sector: Int, bytes: [u8]) fails Error {
+  number = @check_writer(writer)
+  @check_sector(sector)
+  if bytes.size != @layout.geometry.sector_size { fail :wrong_size }
+  if @writers[number].stage != :idle { fail :busy }
+}
