@@ -1,7 +1,7 @@
 // A translation table from sectors to physical blocks. A write goes to its writer's spare block,
 // which is then swapped with the sector's block, so that the old one is the next spare.
 
-part writing
+part recovery, writing
 
 import ./errors { Error }
 import ./layout { Geometry, Layout, header_size, log_incoming_at, log_sector_at, log_spare_at }
@@ -59,19 +59,7 @@ pub fn Device.format(take memory: M, geometry: Geometry) -> Device<M> fails Erro
   Device.recover(memory)
 }
 
-// Opens the device that a memory holds.
-pub fn Device.recover(take memory: M) -> Device<M> fails Error {
-  layout = Layout.load(memory)
-  var writers = List<WriterState>()
-  for writer in 0..layout.geometry.writers {
-    spare = load_below(memory, log_spare_at(writer), layout.geometry.blocks())
-    writers.push(WriterState { spare, bytes: List.filled(layout.geometry.sector_size, u8(0)) })
-  }
-
-  Device { memory, layout, writers }
-}
-
-// Gives the memory back as it is.
+// Gives the memory back as it is. `recover` deals with any write that's under way.
 pub fn Device.into_memory(take self) -> M { take @memory }
 
 pub fn Device.geometry(self) -> Geometry { @layout.geometry }

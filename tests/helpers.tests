@@ -48,3 +48,12 @@ pub fn owns_each_block_once(device: TestDevice) -> Bool {
   spares = List.filled_by(geometry.writers, writer => Int(device.spare_of(Writer(writer))))
   (mapped + spares).sorted() == List.filled_by(geometry.sectors + geometry.writers, block => block)
 }
+
+// Each memory that a power cut could leave now.
+pub fn after_each_cut(memory: SimulatedMemory) -> List<SimulatedMemory> {
+  List.filled_by(1 << memory.changes_at_risk(), kept => {
+    var after = copy memory
+    after.cut_power_keeping(number => ((kept >> number) & 1) == 1)
+    after
+  })
+}
