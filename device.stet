@@ -1,7 +1,7 @@
 // A translation table from sectors to physical blocks. A write goes to its writer's spare block,
 // which is then swapped with the sector's block, so that the old one is the next spare.
 
-part recovery, writing
+part reading, recovery, writing
 
 import ./errors { Error }
 import ./layout { Geometry, Layout, header_size, log_incoming_at, log_sector_at, log_spare_at }
@@ -15,13 +15,21 @@ const zeros = [u8(0); page_size]
 // Writers are numbered from 0.
 pub type Writer = distinct Int
 
+// Readers come from `add_reader`, and last only as long as their Device.
+pub type Reader = distinct Int
+
 // What a step did. One that's `waiting` did nothing, since another has to move first.
 pub type Progress = working | waiting | done
 
 // The most bytes that one step may copy.
 pub type StepSize = Int where it >= 1
 
-pub type Device<M: Memory> { pub readonly memory: M, layout: Layout, writers: List<WriterState> }
+pub type Device<M: Memory> {
+  pub readonly memory: M,
+  layout: Layout,
+  writers: List<WriterState>,
+  readers: List<ReaderState> = [],
+}
 
 // Erases the memory, and makes a device whose sectors are all zeros. A power cut during this leaves
 // what was there before, or the new device, or a memory that isn't formatted.
@@ -68,12 +76,6 @@ pub fn Device.geometry(self) -> Geometry { @layout.geometry }
 pub fn Device.block_of(self, sector: Int) -> Size fails Error {
   @check_sector(sector)
   load_below(@memory, @layout.entry_at(sector), @layout.geometry.blocks())
-}
-
-// Reads a whole sector in one step.
-pub fn Device.read(self, sector: Int, edit into: [u8]) fails Error {
-  if into.size != @layout.geometry.sector_size { fail :wrong_size }
-  @memory.read(@layout.block_at(@block_of(sector)), edit into)
 }
 
 fn Device.check_sector(self, sector: Int) fails Error {

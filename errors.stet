@@ -8,7 +8,9 @@ pub type Error =
   | no_such_sector
   | wrong_size
   | no_such_writer
+  | no_such_reader
   | busy
+  | not_read_yet
 
 Error is Shown {
   fn text(self) -> Text {
@@ -20,7 +22,9 @@ Error is Shown {
       :no_such_sector => "there's no such sector"
       :wrong_size => "the bytes have to be exactly one sector"
       :no_such_writer => "there's no such writer"
-      :busy => "that writer hasn't finished its last sector"
+      :no_such_reader => "there's no such reader"
+      :busy => "that writer or reader hasn't finished its last sector"
+      :not_read_yet => "that reader doesn't have a whole sector"
     }
   }
 }

@@ -15,5 +15,6 @@ pub type SimulatedMemory = simulated.SimulatedMemory
 pub type Geometry = layout.Geometry
 pub type Device<M: Memory> = device.Device<M>
 pub type Writer = device.Writer
+pub type Reader = device.Reader
 pub type Progress = device.Progress
 pub type Error = errors.Error

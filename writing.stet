@@ -90,7 +90,12 @@ pub fn Device.spare_of(self, writer: Writer) -> Size fails Error {
 }
 
 fn Device.must_wait(self, state: WriterState) -> Bool {
-  state.stage == :commit and @is_being_swapped(state.sector)
+  match state.stage {
+    // No new reader can find a spare, so once it's free it stays free.
+    :copy_bytes => state.copied == 0 and @is_being_read(state.spare)
+    :commit => @is_being_swapped(state.sector)
+    else => false
+  }
 }
 
 fn Device.is_being_swapped(self, sector: Int) -> Bool {
