@@ -10,6 +10,7 @@ pub type Error =
   | no_such_writer
   | no_such_reader
   | busy
+  | would_wait
   | not_read_yet
 
 Error is Shown {
@@ -24,6 +25,7 @@ Error is Shown {
       :no_such_writer => "there's no such writer"
       :no_such_reader => "there's no such reader"
       :busy => "that writer or reader hasn't finished its last sector"
+      :would_wait => "another writer or a reader has to take some steps first"
       :not_read_yet => "that reader doesn't have a whole sector"
     }
   }

@@ -19,6 +19,25 @@ type WriterState {
 // would both take its old block as their spare.
 fn WriterState.is_swapping(self) -> Bool { @stage is :save_commit | :flip | :save_flip }
 
+// Writes a whole sector in one call, which saves a copy of the bytes. When it returns, the write
+// will outlast any power cut. It can only fail with `would_wait` if someone else is partway through
+// their steps.
+pub fn Device.write(edit self, writer: Writer, sector: Int, bytes: [u8]) fails Error {
+  @fill_spare(writer, sector, bytes)
+  while @step_writer(writer) == :working {}
+}
+
+// Begins a write that won't have to wait, and copies all of its bytes.
+fn Device.fill_spare(edit self, writer: Writer, sector: Int, bytes: [u8]) fails Error {
+  @check_write(writer, sector, bytes)
+  if @is_being_read(@writers[Int(writer)].spare) or @is_being_swapped(sector) { fail :would_wait }
+
+  edit state = @writers[Int(writer)]
+  @memory.write(@layout.block_at(state.spare), bytes)
+  state.sector = sector
+  state.stage = :note_swap
+}
+
 // Starts a write, which `step_writer` carries out. The device keeps its own copy of the bytes.
 pub fn Device.begin_write(edit self, writer: Writer, sector: Int, bytes: [u8]) fails Error {
   @check_write(writer, sector, bytes)
