@@ -1,0 +1,105 @@
+import random
+import untearable { Device, Geometry }
+import ./helpers { after_each_cut }
+import ./referee { Referee }
+
+// What's left to begin: each writer's sectors, and the one reader's. They're taken from the end.
+data Plan { writes: List<List<Int>>, reads: List<Int> }
+
+// Tries every order of the plan's steps, and every outcome of a power cut after each step. Orders
+// that lead to the same state are followed once. Returns the number of states.
+fn explore(plan: Plan) -> Size {
+  geometry = Geometry { sector_size: 16, sectors: 2, writers: plan.writes.size }
+  var seen = Set<(Referee, Plan)>(), to_visit = [(Referee(geometry, readers: 1), plan)].list()
+  while to_visit.pop() is some((referee, left)) {
+    for memory in after_each_cut(referee.device.memory) {
+      var crashed = copy referee
+      crashed.restart(memory)
+    }
+
+    for next in next_states(referee, left) {
+      if seen.has(next) { continue }
+      seen.add(next)
+      to_visit.push(next)
+    }
+  }
+
+  seen.size
+}
+
+fn next_states(referee: Referee, plan: Plan) -> List<(Referee, Plan)> {
+  var states = List<(Referee, Plan)>(), is_anyone_waiting = false
+  for writer in 0..plan.writes.size {
+    var next = copy referee, left = copy plan
+    if next.is_writing(writer) {
+      if not next.step_writer(writer, 8) {
+        is_anyone_waiting = true
+        continue
+      }
+    } else {
+      sector = left.writes[writer].pop() else continue
+      next.begin_write(writer, sector, [u8(1 + 16 * writer + left.writes[writer].size); 16])
+    }
+
+    states.push((next, left))
+  }
+
+  var next = copy referee, left = copy plan
+  if next.is_reading(0) {
+    next.step_reader(0, 8)
+    states.push((next, left))
+  } else if left.reads.pop() is some(sector) {
+    next.begin_read(0, sector)
+    states.push((next, left))
+  }
+
+  // There's no deadlock.
+  expect not is_anyone_waiting or not states.is_empty()
+  states
+}
+
+test "every order of two writers and a reader, with every power cut" {
+  set_time_limit(120s)
+  plan = Plan { writes: [[each(0, 1), 0], [each(0, 1), 0]], reads: [each(0, 1), 0] }
+  expect explore(plan) > 5000
+}
+
+test "every order of three writers and a reader of one sector, with every power cut" {
+  set_time_limit(120s)
+  expect explore(Plan { writes: [[0], [0], [0]], reads: [0] }) > 5000
+}
+
+test "a long random run, with cuts, crashes and cuts during recovery" (seed: u64) {
+  var rng = random.new(seed)
+  geometry = Geometry {
+    sector_size: 8 * rng.between(2, 6),
+    sectors: rng.between(1, 4),
+    writers: rng.between(1, 4),
+  }
+
+  readers = rng.between(1, 3)
+  var referee = Referee(geometry, readers)
+  for _ in 0..600 {
+    sector = rng.below(geometry.sectors)
+    max_bytes = rng.between(1, 32)
+    writer = rng.below(geometry.writers)
+    reader = rng.below(readers)
+    match rng.below(100) {
+      0..=69 if referee.is_writing(writer) => _ = referee.step_writer(writer, max_bytes)
+      0..=9 => referee.write(writer, sector, rng.bytes(geometry.sector_size))
+      10..=69 => referee.begin_write(writer, sector, rng.bytes(geometry.sector_size))
+      70..=96 if referee.is_reading(reader) => referee.step_reader(reader, max_bytes)
+      70..=96 => referee.begin_read(reader, sector)
+      97 => referee.cancel_read(reader)
+      98 => referee.restart(referee.device.memory)  // The program dies, but the power stays on.
+      else => {
+        var memory = copy referee.device.memory
+        memory.cut_power(rng.next())
+        memory.lose_power_after(rng.below(12))
+        memory = Device.recover(memory).into_memory()
+        memory.cut_power(rng.next())
+        referee.restart(memory)
+      }
+    }
+  }
+}

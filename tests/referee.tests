@@ -1,0 +1,119 @@
+// Drives a device, and judges it by the rules alone. It knows nothing of stages or logs, and sees
+// only what a user can.
+
+import untearable { Device, Geometry, Reader, SimulatedMemory, Writer }
+import ./helpers { TestDevice, all_contents, contents, formatted, owns_each_block_once }
+
+// A write takes effect at one of its own steps, and is `shown` from then on.
+data Write { sector: Int, bytes: List<u8>, is_shown: Bool = false }
+data Read { block: Int, bytes: List<u8> }
+
+pub type Referee {
+  pub readonly device: TestDevice,
+  sectors: List<List<u8>>,
+  writes: List<Write?>,
+  reads: List<Read?>,
+}
+
+pub fn Referee.new(geometry: Geometry, readers: Size) -> Referee {
+  var device = formatted(geometry)
+  for _ in 0..readers { _ = device.add_reader() }
+  Referee {
+    device,
+    sectors: List.filled(geometry.sectors, List.filled(geometry.sector_size, u8(0))),
+    writes: List.filled(geometry.writers, none),
+    reads: List.filled(readers, none),
+  }
+}
+
+pub fn Referee.is_writing(self, writer: Int) -> Bool { @writes[writer] is not none }
+pub fn Referee.is_reading(self, reader: Int) -> Bool { @reads[reader] is not none }
+
+pub fn Referee.begin_write(edit self, writer: Int, sector: Int, bytes: [u8]) {
+  @device.begin_write(Writer(writer), sector, bytes)
+  @writes[writer] = Write { sector, bytes }
+  @check_sectors()
+}
+
+// Returns false if the writer had to wait.
+pub fn Referee.step_writer(edit self, writer: Int, max_bytes: Int) -> Bool {
+  progress = @device.step_writer(Writer(writer), max_bytes)
+  edit write = @writes[writer] else panic("the writer is idle")
+  if not write.is_shown and contents(@device, write.sector) == write.bytes {
+    write.is_shown = true
+    @sectors[write.sector] = write.bytes
+  }
+
+  if progress == :done {
+    expect write.is_shown
+    @writes[writer] = none
+  }
+
+  @check_sectors()
+  progress != :waiting
+}
+
+pub fn Referee.write(edit self, writer: Int, sector: Int, bytes: [u8]) {
+  @device.write(Writer(writer), sector, bytes) catch :would_wait {
+    expect @writes.any(write => write is not none) or @reads.any(read => read is not none)
+    @check_sectors()
+    return
+  }
+
+  @sectors[sector] = bytes
+  @check_sectors()
+}
+
+pub fn Referee.begin_read(edit self, reader: Int, sector: Int) {
+  @device.begin_read(Reader(reader), sector)
+  @reads[reader] = Read { block: @device.block_of(sector), bytes: @sectors[sector] }
+}
+
+pub fn Referee.step_reader(edit self, reader: Int, max_bytes: Int) {
+  progress = @device.step_reader(Reader(reader), max_bytes)
+  expect progress != :waiting
+  if progress == :done {
+    expect @device.bytes_read(Reader(reader)) == @reads[reader]?.bytes
+    @reads[reader] = none
+  }
+}
+
+pub fn Referee.cancel_read(edit self, reader: Int) {
+  @device.cancel_read(Reader(reader))
+  @reads[reader] = none
+}
+
+// Recovers from what a power cut has left of the device's memory.
+pub fn Referee.restart(edit self, take memory: SimulatedMemory) {
+  @device = Device.recover(memory)
+  for sector, bytes in all_contents(@device) {
+    is_new = @writes.any(write => {
+      write is some(w) and not w.is_shown and w.sector == sector and w.bytes == bytes
+    })
+
+    expect bytes == @sectors[sector] or is_new
+    @sectors[sector] = bytes
+  }
+
+  expect owns_each_block_once(@device)
+  for edit write in @writes { write = none }
+  for edit read in @reads {
+    read = none
+    _ = @device.add_reader()
+  }
+}
+
+fn Referee.check_sectors(self) {
+  expect all_contents(@device) == @sectors
+  expect owns_each_block_once(@device)
+
+  // The blocks come last in the memory. One that's being read still holds what it did.
+  geometry = @device.geometry()
+  for slot in @reads {
+    read = slot else continue
+    var bytes = List.filled(geometry.sector_size, u8(0))
+    from_end = (geometry.blocks() - read.block) * geometry.sector_size
+    @device.memory.read(geometry.memory_size() - from_end, edit bytes)
+    expect bytes == read.bytes
+  }
+}
