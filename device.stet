@@ -89,7 +89,7 @@ fn load_below<M: Memory>(memory: M, at: Int, limit: Int) -> Size fails Error {
   Size(word)
 }
 
-fn save<M: Memory>(edit memory: M, at: Int, size: Int) {
+fn save<M: Memory>(edit memory: M, at: Int, size: Size) {
   memory.flush(at, size)
   memory.fence()
 }

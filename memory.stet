@@ -15,14 +15,21 @@ pub trait Memory: Owned {
 
   // These take an aligned word, whose bytes are in little-endian order.
   load(self, at: Int) -> u64
+    require 0 <= at <= @size() - word_size, at % word_size == 0
+
   store(edit self, at: Int, word: u64)
+    require 0 <= at <= @size() - word_size, at % word_size == 0
 
   // These take any run of bytes.
   read(self, at: Int, edit into: [u8])
+    require 0 <= at <= @size() - into.size
+
   write(edit self, at: Int, bytes: [u8])
+    require 0 <= at <= @size() - bytes.size
 
   // Starts saving the changes that have been made to a run of bytes, as CLWB does on x86.
-  flush(edit self, at: Int, size: Int)
+  flush(edit self, at: Int, size: Size)
+    require 0 <= at <= @size() - size
 
   // Waits until everything that was flushed has been saved, as SFENCE does.
   fence(edit self)

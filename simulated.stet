@@ -26,13 +26,9 @@ pub fn SimulatedMemory.new(size: Size) -> SimulatedMemory {
 pub SimulatedMemory is Memory {
   fn size(self) -> Size { @bytes.size }
 
-  fn load(self, at: Int) -> u64 {
-    if at % word_size != 0 { panic("a load has to be aligned") }
-    @bytes.load_le64(at)
-  }
+  fn load(self, at: Int) -> u64 { @bytes.load_le64(at) }
 
   fn store(edit self, at: Int, word: u64) {
-    if at % word_size != 0 { panic("a store has to be aligned") }
     @count_operation()
     @change_word(at, word)
   }
@@ -56,8 +52,7 @@ pub SimulatedMemory is Memory {
     }
   }
 
-  fn flush(edit self, at: Int, size: Int) {
-    if not 0 <= at <= at + size <= @bytes.size { panic("a flush has to be inside the memory") }
+  fn flush(edit self, at: Int, size: Size) {
     @count_operation()
     if not @has_power or size == 0 { return }
 

@@ -96,7 +96,7 @@ SparseMemory is Memory {
   fn read(self, _at: Int, edit _into: [u8]) { panic("read a block") }
   fn write(edit self, _at: Int, _bytes: [u8]) { panic("wrote a block") }
 
-  fn flush(edit self, _at: Int, size: Int) {
+  fn flush(edit self, _at: Int, size: Size) {
     if size > 192 { panic("flushed {size} bytes") }
   }
 
