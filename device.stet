@@ -2,11 +2,13 @@
 // which is then swapped with the sector's block, so that the old one is the next spare.
 
 part reading, recovery, writing
+part proofs/soundness, proofs/steps
 
 import ./errors { Error }
 import ./layout { Geometry, Layout, header_size, log_incoming_at, log_sector_at, log_spare_at }
 import ./layout { line_size, log_size, magic, magic_at }
 import ./memory { Memory, word_size }
+import ./proofs/model { LogWords, Model, Word }
 
 // A format saves this much at a time, so that a simulated memory has few changes to remember.
 const page_size = 4096

@@ -32,10 +32,16 @@ pub fn Geometry.memory_size(self) -> Size fails Error { Layout(self).size }
 
 pub type Layout {
   pub readonly geometry: Geometry,
-  map_at: Size,
-  blocks_at: Size,
+  pub readonly map_at: Size,
+  pub readonly blocks_at: Size,
   pub readonly size: Size,
 }
+  claim @geometry.sectors >= 1, @geometry.writers >= 1
+  claim @geometry.sector_size >= 1, @geometry.sector_size % word_size == 0
+  claim @map_at == line_size + @geometry.writers * line_size
+  claim 0 <= @blocks_at - (@map_at + @geometry.sectors * word_size) < line_size
+  claim @blocks_at % line_size == 0
+  claim @size == @blocks_at + (@geometry.sectors + @geometry.writers) * @geometry.sector_size
 
 pub fn Layout.new(geometry: Geometry) -> Layout fails Error {
   Geometry { sector_size, sectors, writers } = geometry

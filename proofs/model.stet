@@ -1,0 +1,117 @@
+// The memory that the proofs run the device on. Everything here is assumed, so it's kept plain.
+//
+// It holds a formatted device, with a field for each part of the layout, and panics at an access
+// that doesn't fall inside one word or block. It promises less than Memory does: a cut can leave
+// anything at all in a block that isn't saved, or in a word that has been stored twice.
+
+import ../layout { Layout, magic }
+import ../memory { Memory }
+
+// Until a word is saved, a cut may leave its `fallback` there. If that's none, it may leave
+// anything.
+pub data Word { value: u64, fallback: u64?, is_saved: Bool, is_flushed: Bool }
+pub data Block { bytes: List<u8>, is_saved: Bool, is_flushed: Bool }
+pub data LogWords { sector: Word, incoming: Word, spare: Word }
+pub data Model { layout: Layout, logs: List<LogWords>, map: List<Word>, blocks: List<Block> }
+
+pub spec fn Model.has_shape(self) -> Bool {
+  geometry = @layout.geometry
+  @logs.size == geometry.writers
+    and @map.size == geometry.sectors
+    and @blocks.size == geometry.sectors + geometry.writers
+    and every block in @blocks { block.bytes.size == geometry.sector_size }
+}
+
+pub Model is Memory {
+  fn size(self) -> Size { @layout.size }
+
+  fn load(self, at: Int) -> u64 {
+    if at >= @layout.map_at { return @map[(at - @layout.map_at) / 8].value }
+    match at {
+      0 => magic
+      8 => u64(@layout.geometry.sector_size)
+      16 => u64(@layout.geometry.sectors)
+      24 => u64(@layout.geometry.writers)
+      else => match at % 64 {
+        0 => @logs[at / 64 - 1].sector.value
+        8 => @logs[at / 64 - 1].incoming.value
+        16 => @logs[at / 64 - 1].spare.value
+        else => panic("that's padding")
+      }
+    }
+  }
+
+  fn store(edit self, at: Int, word: u64) {
+    if at >= @layout.map_at {
+      @map[(at - @layout.map_at) / 8].store(word)
+    } else {
+      match at % 64 {
+        0 => @logs[at / 64 - 1].sector.store(word)
+        8 => @logs[at / 64 - 1].incoming.store(word)
+        16 => @logs[at / 64 - 1].spare.store(word)
+        else => panic("that's padding")
+      }
+    }
+  }
+
+  fn read(self, at: Int, edit into: [u8]) {
+    (block, offset) = locate(@layout, at)
+    into.copy_from(@blocks[block].bytes[offset..offset + into.size])
+  }
+
+  fn write(edit self, at: Int, bytes: [u8]) {
+    (block, offset) = locate(@layout, at)
+    @blocks[block].bytes[offset..offset + bytes.size].copy_from(bytes)
+    @blocks[block].is_saved = false
+    @blocks[block].is_flushed = false
+  }
+
+  fn flush(edit self, at: Int, size: Size) {
+    end = at + size
+    @logs = List.filled_by(@logs.size, i => LogWords {
+      sector: @logs[i].sector.flushed_if(at <= 64 * i + 64 < end),
+      incoming: @logs[i].incoming.flushed_if(at <= 64 * i + 72 < end),
+      spare: @logs[i].spare.flushed_if(at <= 64 * i + 80 < end),
+    })
+
+    @map = List.filled_by(@map.size, i => @map[i].flushed_if(at <= @layout.map_at + 8 * i < end))
+    if at >= @layout.blocks_at and size == @layout.geometry.sector_size {
+      (block, offset) = locate(@layout, at)
+      if offset == 0 { @blocks[block].is_flushed = true }
+    }
+  }
+
+  fn fence(edit self) {
+    @logs = @logs.map(log => LogWords {
+      sector: log.sector.fenced(),
+      incoming: log.incoming.fenced(),
+      spare: log.spare.fenced(),
+    })
+
+    @map = @map.map(word => word.fenced())
+    @blocks = @blocks.map(block => Block { ..block, is_saved: block.is_saved or block.is_flushed })
+  }
+}
+
+// The block that an address is in, and how far into it.
+pub fn locate(layout: Layout, at: Int) -> (Int, Int) {
+  require at >= layout.blocks_at
+
+  from_start = at - layout.blocks_at
+  (from_start / layout.geometry.sector_size, from_start % layout.geometry.sector_size)
+}
+
+fn Word.store(edit self, value: u64) {
+  self = Word {
+    value,
+    fallback: if @is_saved { @value } else { none },
+    is_saved: false,
+    is_flushed: false,
+  }
+}
+
+fn Word.flushed_if(self, is_covered: Bool) -> Word {
+  Word { ..self, is_flushed: @is_flushed or is_covered }
+}
+
+fn Word.fenced(self) -> Word { Word { ..self, is_saved: @is_saved or @is_flushed } }

@@ -1,0 +1,173 @@
+part of device
+
+// What's true of a device between any two steps.
+
+pub type Modeled = Device<Model>
+
+spec fn is_sound(device: Modeled) -> Bool {
+  is_in_range(device)
+    and owns_blocks_once(device)
+    and swaps_are_apart(device)
+    and logs_are_right(device)
+    and needed_things_are_saved(device)
+    and copies_are_faithful(device)
+}
+
+// What a sector holds.
+spec fn contents(device: Modeled, sector: Int) -> [u8] {
+  require is_in_range(device), 0 <= sector < device.memory.map.size
+
+  device.memory.blocks[Int(device.memory.map[sector].value)].bytes
+}
+
+// What a writer is writing.
+spec fn new_bytes(device: Modeled, writer: Int) -> [u8] {
+  require is_in_range(device), 0 <= writer < device.writers.size
+
+  state = device.writers[writer]
+  if state.stage == :copy_bytes { state.bytes } else { device.memory.blocks[state.spare].bytes }
+}
+
+// The block that a writer has and the map doesn't.
+spec fn owned(state: WriterState) -> Int {
+  if state.stage == :save_flip { state.outgoing } else { state.spare }
+}
+
+spec fn is_in_range(device: Modeled) -> Bool {
+  memory = device.memory
+  size = memory.layout.geometry.sector_size
+  memory.has_shape()
+    and identical(device.layout, memory.layout)
+    and device.writers.size == memory.logs.size
+    and (every s in 0..memory.map.size { memory.map[s].value < memory.blocks.size })
+    and (every w in 0..device.writers.size {
+      state = device.writers[w]
+      state.sector < memory.map.size
+        and state.spare < memory.blocks.size
+        and state.outgoing < memory.blocks.size
+        and state.bytes.size == size
+        and (state.stage != :copy_bytes or state.copied < size)
+    })
+    and every r in 0..device.readers.size {
+      state = device.readers[r]
+      state.block < memory.blocks.size
+        and state.bytes.size == size
+        and (state.stage != :copying or state.copied < size)
+    }
+}
+
+spec fn owns_blocks_once(device: Modeled) -> Bool {
+  map = device.memory.map
+  writers = device.writers
+  (every s in 0..map.size {
+    every t in 0..map.size { s == t or map[s].value != map[t].value }
+  })
+    and (every w in 0..writers.size {
+      every s in 0..map.size { map[s].value != owned(writers[w]) }
+    })
+    and every w in 0..writers.size {
+      every v in 0..writers.size { w == v or owned(writers[w]) != owned(writers[v]) }
+    }
+}
+
+spec fn swaps_are_apart(device: Modeled) -> Bool {
+  require is_in_range(device)
+
+  writers = device.writers
+  (every w in 0..writers.size {
+    state = writers[w]
+    entry = device.memory.map[state.sector]
+    match state.stage {
+      :save_commit | :flip => entry.value == state.outgoing
+      :save_flip =>
+        entry.value == state.spare and (entry.is_saved or entry.fallback == u64(state.outgoing))
+      else => true
+    }
+  })
+    and every w in 0..writers.size {
+      every v in 0..writers.size {
+        if w != v and writers[w].is_swapping() and writers[v].is_swapping() {
+          writers[w].sector != writers[v].sector
+        }
+      }
+    }
+}
+
+spec fn stays_below(word: Word, limit: Int) -> Bool {
+  word.value < limit and (word.is_saved or (word.fallback is some(value) and value < limit))
+}
+
+spec fn is_log_right(log: LogWords, state: WriterState) -> Bool {
+  is_noted = log.sector.value == state.sector and log.incoming.value == state.spare
+  is_note_saved = log.sector.is_saved and log.incoming.is_saved
+  is_uncommitted = log.spare.value == state.spare and log.spare.is_saved
+  match state.stage {
+    :idle | :copy_bytes | :note_swap => is_note_saved and is_uncommitted
+    :save_block => is_noted and is_uncommitted
+    :commit => is_noted and is_note_saved and is_uncommitted
+    :save_commit => is_noted
+      and is_note_saved
+      and log.spare.value == state.outgoing
+      and (log.spare.is_saved or log.spare.fallback == u64(state.spare))
+    :flip | :save_flip =>
+      is_noted and is_note_saved and log.spare.value == state.outgoing and log.spare.is_saved
+  }
+}
+
+spec fn logs_are_right(device: Modeled) -> Bool {
+  require is_in_range(device)
+
+  memory = device.memory
+  every w in 0..device.writers.size {
+    log = memory.logs[w]
+    is_log_right(log, device.writers[w])
+      and stays_below(log.sector, memory.map.size)
+      and stays_below(log.incoming, memory.blocks.size)
+  }
+}
+
+spec fn needed_things_are_saved(device: Modeled) -> Bool {
+  require is_in_range(device)
+
+  memory = device.memory
+  writers = device.writers
+  (every s in 0..memory.map.size { memory.blocks[Int(memory.map[s].value)].is_saved })
+    and (every w in 0..writers.size {
+      if writers[w].stage is :commit | :save_commit | :flip {
+        memory.blocks[writers[w].spare].is_saved
+      }
+    })
+    and every s in 0..memory.map.size {
+      memory.map[s].is_saved
+        or any w in 0..writers.size { writers[w].stage == :save_flip and writers[w].sector == s }
+    }
+}
+
+spec fn copies_are_faithful(device: Modeled) -> Bool {
+  require is_in_range(device)
+
+  blocks = device.memory.blocks
+  writers = device.writers
+  readers = device.readers
+  (every w in 0..writers.size {
+    state = writers[w]
+    if state.stage == :copy_bytes {
+      blocks[state.spare].bytes[..state.copied] == state.bytes[..state.copied]
+    }
+  })
+    and (every r in 0..readers.size {
+      state = readers[r]
+      if state.stage == :copying {
+        blocks[state.block].bytes[..state.copied] == state.bytes[..state.copied]
+      }
+    })
+    and every w in 0..writers.size {
+      every r in 0..readers.size {
+        if writers[w].stage == :copy_bytes
+            and writers[w].copied > 0
+            and readers[r].stage == :copying {
+          writers[w].spare != readers[r].block
+        }
+      }
+    }
+}

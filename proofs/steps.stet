@@ -1,0 +1,175 @@
+part of device
+
+// Each function here makes one real call on any sound device, and claims what it does. All of them
+// leave the device sound, so the claims hold for any number of writers and readers, in any order.
+
+spec fn keeps_sectors(before: Modeled, after: Modeled, except: Int?) -> Bool {
+  is_in_range(before)
+    and is_in_range(after)
+    and identical(before.layout, after.layout)
+    and every s in 0..before.memory.map.size {
+      s == except or contents(after, s) == contents(before, s)
+    }
+}
+
+// Each write that's still under way is writing the same bytes to the same sector.
+spec fn keeps_writes(before: Modeled, after: Modeled) -> Bool {
+  is_in_range(before)
+    and is_in_range(after)
+    and identical(before.layout, after.layout)
+    and every w in 0..before.writers.size {
+      if before.writers[w].stage != :idle and after.writers[w].stage != :idle {
+        after.writers[w].sector == before.writers[w].sector
+          and new_bytes(after, w) == new_bytes(before, w)
+      }
+    }
+}
+
+// No reader has been disturbed, and no block that one is copying has changed.
+spec fn keeps_reads(before: Modeled, after: Modeled) -> Bool {
+  is_in_range(before)
+    and is_in_range(after)
+    and identical(before.layout, after.layout)
+    and after.readers == before.readers
+    and every r in 0..before.readers.size {
+      state = before.readers[r]
+      if state.stage == :copying {
+        after.memory.blocks[state.block].bytes == before.memory.blocks[state.block].bytes
+      }
+    }
+}
+
+pub fn beginning_a_write(edit device: Modeled, writer: Size, sector: Size, bytes: [u8]) {
+  proved require is_sound(device), writer < device.writers.size, sector < device.memory.map.size
+  claim never panics
+  claim is_sound(device)
+  claim succeeds
+    == (old device.writers[writer].stage == :idle
+      and bytes.size == device.layout.geometry.sector_size)
+  claim if succeeds {
+    device.writers[writer].stage == :copy_bytes
+      and device.writers[writer].sector == sector
+      and new_bytes(device, writer) == bytes
+  }
+
+  claim keeps_sectors(old device, device, none),
+    keeps_writes(old device, device),
+    keeps_reads(old device, device)
+
+  device.begin_write(Writer(writer), sector, bytes)
+}
+
+pub fn a_writers_step(edit device: Modeled, writer: Size, max_bytes: StepSize) -> Progress {
+  proved require is_sound(device), writer < device.writers.size
+  spec before = old device.writers[writer]
+  claim never panics
+  claim is_sound(device)
+
+  // Only a flip changes a sector, and it changes all of it.
+  claim keeps_sectors(
+    old device,
+    device,
+    if before.stage == :flip { some(before.sector) } else { none },
+  )
+  claim if before.stage == :flip {
+    contents(device, before.sector) == new_bytes(old device, writer)
+  }
+
+  claim keeps_writes(old device, device), keeps_reads(old device, device)
+
+  // No stage is skipped, so a write isn't done until it has been flipped and saved.
+  claim succeeds and match before.stage {
+    :idle | :save_flip => result == :done and device.writers[writer].stage == :idle
+    else => result != :done and 0 <= Int(device.writers[writer].stage) - Int(before.stage) <= 1
+  }
+
+  claim every w in 0..device.writers.size {
+    w == writer or device.writers[w] == old device.writers[w]
+  }
+
+  device.step_writer(Writer(writer), max_bytes)
+}
+
+// `write` is this, and then that writer's steps.
+pub fn filling_a_spare(edit device: Modeled, writer: Size, sector: Size, bytes: [u8]) {
+  proved require is_sound(device), writer < device.writers.size, sector < device.memory.map.size
+  claim never panics
+  claim is_sound(device)
+  claim if succeeds {
+    device.writers[writer].stage == :note_swap
+      and device.writers[writer].sector == sector
+      and new_bytes(device, writer) == bytes
+  }
+
+  claim keeps_sectors(old device, device, none),
+    keeps_writes(old device, device),
+    keeps_reads(old device, device)
+
+  device.fill_spare(Writer(writer), sector, bytes)
+}
+
+pub fn reading_at_once(device: Modeled, sector: Size, edit into: [u8]) {
+  proved require is_sound(device), sector < device.memory.map.size
+  claim never panics
+  claim succeeds == (into.size == device.layout.geometry.sector_size)
+  claim if succeeds { into == contents(device, sector) }
+
+  device.read(sector, edit into)
+}
+
+// A call for one reader changes nothing but that reader.
+spec fn changes_only_reader(before: Modeled, after: Modeled, reader: Int) -> Bool {
+  identical(after.memory, before.memory)
+    and after.writers == before.writers
+    and after.readers.size >= before.readers.size
+    and every r in 0..before.readers.size { r == reader or after.readers[r] == before.readers[r] }
+}
+
+pub fn adding_a_reader(edit device: Modeled) -> Reader {
+  proved require is_sound(device)
+  claim is_sound(device), changes_only_reader(old device, device, Int(result))
+  claim Int(result) == old device.readers.size
+
+  device.add_reader()
+}
+
+pub fn beginning_a_read(edit device: Modeled, reader: Size, sector: Size) {
+  proved require is_sound(device), reader < device.readers.size, sector < device.memory.map.size
+  claim never panics
+  claim is_sound(device), changes_only_reader(old device, device, reader)
+  claim succeeds == (old device.readers[reader].stage != :copying)
+  claim if succeeds {
+    state = device.readers[reader]
+    state.stage == :copying and device.memory.blocks[state.block].bytes == contents(device, sector)
+  } else {
+    device.readers == old device.readers
+  }
+
+  device.begin_read(Reader(reader), sector)
+}
+
+pub fn a_readers_step(edit device: Modeled, reader: Size, max_bytes: StepSize) -> Progress {
+  proved require is_sound(device), reader < device.readers.size
+  spec before = old device.readers[reader]
+  claim never panics
+  claim is_sound(device), changes_only_reader(old device, device, reader)
+  claim succeeds
+    and if before.stage != :copying {
+      device.readers[reader] == before
+    } else if result == :done {
+      device.bytes_read(Reader(reader)) == device.memory.blocks[before.block].bytes
+    } else {
+      state = device.readers[reader]
+      state.stage == :copying and state.block == before.block and state.copied > before.copied
+    }
+
+  device.step_reader(Reader(reader), max_bytes)
+}
+
+pub fn canceling_a_read(edit device: Modeled, reader: Size) {
+  proved require is_sound(device), reader < device.readers.size
+  claim never panics
+  claim is_sound(device), changes_only_reader(old device, device, reader)
+
+  device.cancel_read(Reader(reader))
+}
