@@ -13,7 +13,7 @@ pub fn Device.recover(take memory: M) -> Device<M> fails Error {
 
   // If the program died and the power stayed on, what it had stored may not be saved yet.
   save(edit memory, 0, layout.entry_at(0))
-  for log in logs { finish_swap(edit memory, layout, log) }
+  finish_swaps(edit memory, layout, logs)
   memory.fence()
 
   writers = logs.map(log => {
@@ -26,6 +26,17 @@ pub fn Device.recover(take memory: M) -> Device<M> fails Error {
 fn load_logs<M: Memory>(memory: M, geometry: Geometry) -> List<SwapLog> fails Error {
   var logs = List<SwapLog>(), spares = Set<Int>()
   for writer in 0..geometry.writers {
+    invariant logs.size == writer
+    invariant every spare in spares {
+      any log in logs { log.spare == spare }
+    }
+
+    invariant every w in 0..writer {
+      logs[w].sector == memory.load(log_sector_at(w))
+        and logs[w].incoming == memory.load(log_incoming_at(w))
+        and logs[w].spare == memory.load(log_spare_at(w))
+    }
+
     log = SwapLog {
       sector: load_below(memory, log_sector_at(writer), geometry.sectors),
       incoming: load_below(memory, log_incoming_at(writer), geometry.blocks()),
@@ -38,6 +49,10 @@ fn load_logs<M: Memory>(memory: M, geometry: Geometry) -> List<SwapLog> fails Er
   }
 
   logs
+}
+
+fn finish_swaps<M: Memory>(edit memory: M, layout: Layout, logs: [SwapLog]) {
+  for log in logs { finish_swap(edit memory, layout, log) }
 }
 
 // A log may be far older than its sector's last write. But only its own writer can map its spare,
