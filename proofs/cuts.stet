@@ -208,3 +208,26 @@ pub proof fn every_block_has_one_owner(device: Modeled, block: Size) {
 
   pigeonhole_in_range(owners, b => b, 0, owners.size)
 }
+
+// Recovery examines only the header, the logs, and the map entries that the logs name.
+pub fn watching_recovery(cut: Model) -> Modeled {
+  proved require is_recoverable(cut)
+  claim before Model.load(_, at) {
+    at < cut.layout.map_at or any log in cut.logs { at == cut.layout.map_at + 8 * log.sector.value }
+  }
+
+  claim Model.store.calls.size <= cut.layout.geometry.writers
+  claim Model.read never called, Model.write never called
+
+  Device.recover(cut)
+}
+
+// Where it all starts: a new device is sound.
+pub fn opening_a_new_device(layout: Layout) -> Modeled {
+  claim succeeds and is_sound(result)
+
+  memory = Model.formatted(layout)
+  device = recovering(memory)
+  proof a_recovered_device_is_sound(device, memory)
+  device
+}

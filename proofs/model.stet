@@ -115,3 +115,26 @@ fn Word.flushed_if(self, is_covered: Bool) -> Word {
 }
 
 fn Word.fenced(self) -> Word { Word { ..self, is_saved: @is_saved or @is_flushed } }
+
+// What a format leaves. model.tests compares this with the real one.
+pub fn Model.formatted(layout: Layout) -> Model {
+  geometry = layout.geometry
+  zeros = List.filled(geometry.sector_size, u8(0))
+  Model {
+    layout,
+    logs: List.filled_by(geometry.writers, writer => {
+      spare = saved_word(geometry.sectors + writer)
+      LogWords { sector: saved_word(0), incoming: spare, spare }
+    }),
+    map: List.filled_by(geometry.sectors, sector => saved_word(sector)),
+    blocks: List.filled(geometry.blocks(), Block {
+      bytes: zeros,
+      is_saved: true,
+      is_flushed: true,
+    }),
+  }
+}
+
+fn saved_word(value: Int) -> Word {
+  Word { value: u64(value), fallback: none, is_saved: true, is_flushed: true }
+}
