@@ -76,12 +76,8 @@ pub fn Device.geometry(self) -> Geometry { @layout.geometry }
 
 // The physical block that a sector is mapped to.
 pub fn Device.block_of(self, sector: Int) -> Size fails Error {
-  @check_sector(sector)
-  load_below(@memory, @layout.entry_at(sector), @layout.geometry.blocks())
-}
-
-fn Device.check_sector(self, sector: Int) fails Error {
   if not 0 <= sector < @layout.geometry.sectors { fail :no_such_sector }
+  load_below(@memory, @layout.entry_at(sector), @layout.geometry.blocks())
 }
 
 // Loads the number of a sector or a block, which mustn't be trusted to make an address.

@@ -49,7 +49,7 @@ pub fn Device.begin_write(edit self, writer: Writer, sector: Int, bytes: [u8]) f
 }
 
 // Takes a writer's next step. Once that says `done`, the write will outlast any power cut, and
-// further steps do nothing. If the sector's map entry is damaged, it gives the write up and fails.
+// further steps do nothing. It keeps failing if the sector's map entry has been damaged meanwhile.
 pub fn Device.step_writer(edit self, writer: Writer, max_bytes: StepSize = line_size) -> Progress
     fails Error {
   number = @check_writer(writer)
@@ -75,12 +75,8 @@ pub fn Device.step_writer(edit self, writer: Writer, max_bytes: StepSize = line_
       state.stage = :commit
     }
     :commit => {
-      entry_at = @layout.entry_at(state.sector)
-      state.outgoing = load_below(@memory, entry_at, @layout.geometry.blocks()) catch e {
-        state.stage = :idle
-        fail e
-      }
-
+      state.outgoing =
+        load_below(@memory, @layout.entry_at(state.sector), @layout.geometry.blocks())
       @memory.store(log_spare_at(number), u64(state.outgoing))
       state.stage = :save_commit
     }
@@ -128,7 +124,7 @@ fn Device.check_writer(self, writer: Writer) -> Size fails Error {
 
 fn Device.check_write(self, writer: Writer, sector: Int, bytes: [u8]) fails Error {
   number = @check_writer(writer)
-  @check_sector(sector)
+  _ = @block_of(sector)  // A write to a damaged entry could never finish.
   if bytes.size != @layout.geometry.sector_size { fail :wrong_size }
   if @writers[number].stage != :idle { fail :busy }
 }

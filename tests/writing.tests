@@ -90,8 +90,8 @@ test "a damaged map entry fails its own sector, and the writer carries on" {
   var device = Device.recover(memory), bytes = all(0)
   expect device.read(1, edit bytes) fails :damaged
 
-  device.begin_write(ann, 1, all(1))
-  expect run_writer(edit device, ann) fails :damaged
+  expect device.begin_write(ann, 1, all(1)) fails :damaged
+  expect device.write(ann, 1, all(1)) fails :damaged
   write_in_steps(edit device, ann, 2, all(2))
   expect contents(device, 2) == all(2) and contents(device, 0) == all(0)
 }

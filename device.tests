@@ -1,0 +1,10 @@
+import ./simulated { SimulatedMemory }
+
+test "a write whose map entry is damaged partway is never reported done" {
+  geometry = Geometry { sector_size: 16, sectors: 3, writers: 1 }
+  var device = Device.format(SimulatedMemory(geometry.memory_size()), geometry)
+  device.begin_write(Writer(0), 1, [u8(1); 16])
+  device.memory.store(device.layout.entry_at(1), 4)
+  for _ in 0..3 { expect device.step_writer(Writer(0)) == :working }
+  for _ in 0..3 { expect device.step_writer(Writer(0)) fails :damaged }
+}
