@@ -18,3 +18,7 @@ pub type Writer = device.Writer
 pub type Reader = device.Reader
 pub type Progress = device.Progress
 pub type Error = errors.Error
+
+// Whether a memory holds a device. Ask this to choose between `Device.recover` and `Device.format`,
+// since neither gives the memory back if it fails.
+pub fn is_formatted<M: Memory>(memory: M) -> Bool { layout.is_formatted(memory) }

@@ -1,4 +1,4 @@
-import untearable { Device, Geometry, SimulatedMemory }
+import untearable { Device, Geometry, SimulatedMemory, is_formatted }
 import ./helpers { all, all_contents, contents, formatted, save_word, small }
 
 fn full_of_junk(size: Size) -> SimulatedMemory {
@@ -52,6 +52,11 @@ test "a memory that can't hold the device is refused" {
   expect Device.format(SimulatedMemory(328), small) fails :too_small(336)
   expect Device.format(SimulatedMemory(336), Geometry { ..small, writers: 0 }) fails :bad_geometry
   expect Device.recover(full_of_junk(336)) fails :not_formatted
+}
+
+test "a caller can ask whether a memory is formatted" {
+  expect is_formatted(formatted().memory)
+  expect not is_formatted(full_of_junk(each(0, 8, 336)))
 }
 
 test "a read needs a real sector and room for exactly that" {
