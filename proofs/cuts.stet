@@ -199,6 +199,7 @@ pub fn recovering_from_a_cut(device: Modeled, cut: Model) -> Modeled {
   recovered
 }
 
+// The map's entries and the writers' spares, between them, name each block exactly once.
 pub proof fn every_block_has_one_owner(device: Modeled, block: Size) {
   require is_sound(device), block < device.layout.geometry.sectors + device.layout.geometry.writers
 

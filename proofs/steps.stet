@@ -12,11 +12,12 @@ spec fn keeps_sectors(before: Modeled, after: Modeled, except: Int?) -> Bool {
     }
 }
 
-// Each write that's still under way is writing the same bytes to the same sector.
-spec fn keeps_writes(before: Modeled, after: Modeled) -> Bool {
+// Only one writer has moved, and each write that's still under way has the same bytes and sector.
+spec fn keeps_writes(before: Modeled, after: Modeled, mover: Int) -> Bool {
   is_in_range(before)
     and is_in_range(after)
     and identical(before.layout, after.layout)
+    and (every w in 0..before.writers.size { w == mover or after.writers[w] == before.writers[w] })
     and every w in 0..before.writers.size {
       if before.writers[w].stage != :idle and after.writers[w].stage != :idle {
         after.writers[w].sector == before.writers[w].sector
@@ -46,6 +47,7 @@ pub fn beginning_a_write(edit device: Modeled, writer: Size, sector: Size, bytes
   claim succeeds
     == (old device.writers[writer].stage == :idle
       and bytes.size == device.layout.geometry.sector_size)
+  claim if fails { identical(device, old device) }
   claim if succeeds {
     device.writers[writer].stage == :copy_bytes
       and device.writers[writer].sector == sector
@@ -53,7 +55,7 @@ pub fn beginning_a_write(edit device: Modeled, writer: Size, sector: Size, bytes
   }
 
   claim keeps_sectors(old device, device, none),
-    keeps_writes(old device, device),
+    keeps_writes(old device, device, writer),
     keeps_reads(old device, device)
 
   device.begin_write(Writer(writer), sector, bytes)
@@ -75,16 +77,12 @@ pub fn a_writers_step(edit device: Modeled, writer: Size, max_bytes: StepSize) -
     contents(device, before.sector) == new_bytes(old device, writer)
   }
 
-  claim keeps_writes(old device, device), keeps_reads(old device, device)
+  claim keeps_writes(old device, device, writer), keeps_reads(old device, device)
 
   // No stage is skipped, so a write isn't done until it has been flipped and saved.
   claim succeeds and match before.stage {
     :idle | :save_flip => result == :done and device.writers[writer].stage == :idle
     else => result != :done and 0 <= Int(device.writers[writer].stage) - Int(before.stage) <= 1
-  }
-
-  claim every w in 0..device.writers.size {
-    w == writer or device.writers[w] == old device.writers[w]
   }
 
   device.step_writer(Writer(writer), max_bytes)
@@ -95,6 +93,7 @@ pub fn filling_a_spare(edit device: Modeled, writer: Size, sector: Size, bytes: 
   proved require is_sound(device), writer < device.writers.size, sector < device.memory.map.size
   claim never panics
   claim is_sound(device)
+  claim if fails { identical(device, old device) }
   claim if succeeds {
     device.writers[writer].stage == :note_swap
       and device.writers[writer].sector == sector
@@ -102,7 +101,7 @@ pub fn filling_a_spare(edit device: Modeled, writer: Size, sector: Size, bytes: 
   }
 
   claim keeps_sectors(old device, device, none),
-    keeps_writes(old device, device),
+    keeps_writes(old device, device, writer),
     keeps_reads(old device, device)
 
   device.fill_spare(Writer(writer), sector, bytes)
