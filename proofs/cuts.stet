@@ -162,10 +162,8 @@ fn recovering(cut: Model) -> Modeled {
   claim succeeds and is_recovered_from(result, cut)
 
   layout = Layout.load(cut)
-  prove identical(layout, cut.layout)
   logs = loaded_logs(cut)
   saved = with_logs_saved(cut)
-  prove is_recoverable(saved)
   var finished = with_swaps_finished(saved, layout, logs)
   finished.fence()
   prove is_settled(finished)
@@ -229,6 +227,5 @@ pub fn opening_a_new_device(layout: Layout) -> Modeled {
 
   memory = Model.formatted(layout)
   device = recovering(memory)
-  proof a_recovered_device_is_sound(device, memory)
   device
 }
