@@ -12,3 +12,14 @@
 4. After recovery, every physical block is either mapped once or is exactly one writer's spare.
 5. Recovery examines only the small logs, however large the device is.
 6. Nobody waits forever, so long as the others keep stepping and then finish.
+
+## Other rules
+- A sector's size is any positive multiple of 8. A device has at least one sector and one writer, and takes at most 2^56 bytes.
+- A write that's cut off before `done` may come back as old or as new. Recovery finishes it if its commit was saved.
+- Of two writes to one sector that overlap in time, the one that commits last wins.
+- Each sector is atomic by itself. There's no transaction over several.
+- A cut during a format leaves the earlier device, the new one, or a memory that isn't formatted.
+- Readers aren't saved, so add them again after a recovery.
+- A step of a writer or a reader that has nothing to do says `done`.
+- There are no checksums. A number that's out of range in the header, a log or a map entry is reported as `damaged`, and so are two logs with one spare. Other corruption isn't noticed.
+- A damaged map entry fails only the reads and writes of its own sector. A write that meets one partway keeps failing, and is never reported done.
