@@ -33,6 +33,10 @@ spec fn owned(state: WriterState) -> Int {
   if state.stage == :save_flip { state.outgoing } else { state.spare }
 }
 
+spec fn is_committed(state: WriterState) -> Bool {
+  state.stage is :save_commit | :flip | :save_flip
+}
+
 spec fn is_in_range(device: Modeled) -> Bool {
   memory = device.memory
   size = memory.layout.geometry.sector_size
@@ -86,7 +90,7 @@ spec fn swaps_are_apart(device: Modeled) -> Bool {
   })
     and every w in 0..writers.size {
       every v in 0..writers.size {
-        if w != v and writers[w].is_swapping() and writers[v].is_swapping() {
+        if w != v and is_committed(writers[w]) and is_committed(writers[v]) {
           writers[w].sector != writers[v].sector
         }
       }

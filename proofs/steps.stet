@@ -85,7 +85,31 @@ pub fn a_writers_step(edit device: Modeled, writer: Size, max_bytes: StepSize) -
     else => result != :done and 0 <= Int(device.writers[writer].stage) - Int(before.stage) <= 1
   }
 
+  // It waits just when it's held up, and then does nothing. Any other step brings it nearer its
+  // end.
+  claim succeeds and (result == :waiting) == is_held_up(old device, writer)
+  claim succeeds
+    and if result == :waiting or before.stage == :idle {
+      identical(device, old device)
+    } else {
+      steps_left(device.writers[writer]) < steps_left(before)
+        and work_left(device) < work_left(old device)
+    }
+
+  claim if before.stage == :copy_bytes and not is_held_up(old device, writer) {
+    device.writers[writer].copied == min(before.copied + max_bytes, before.bytes.size)
+  }
+
   device.step_writer(Writer(writer), max_bytes)
+}
+
+spec fn can_write_at_once(device: Modeled, writer: Int, sector: Int, bytes: [u8]) -> Bool {
+  require 0 <= writer < device.writers.size
+
+  device.writers[writer].stage == :idle
+    and bytes.size == device.layout.geometry.sector_size
+    and not is_pinned(device, device.writers[writer].spare)
+    and not is_locked(device, sector)
 }
 
 // `write` is this, and then that writer's steps.
@@ -93,6 +117,7 @@ pub fn filling_a_spare(edit device: Modeled, writer: Size, sector: Size, bytes: 
   proved require is_sound(device), writer < device.writers.size, sector < device.memory.map.size
   claim never panics
   claim is_sound(device)
+  claim succeeds == can_write_at_once(old device, writer, sector, bytes)
   claim if fails { identical(device, old device) }
   claim if succeeds {
     device.writers[writer].stage == :note_swap
@@ -161,6 +186,14 @@ pub fn a_readers_step(edit device: Modeled, reader: Size, max_bytes: StepSize) -
       state = device.readers[reader]
       state.stage == :copying and state.block == before.block and state.copied > before.copied
     }
+
+  // It never waits, and copies as much as it may.
+  claim succeeds
+    and result == if device.readers[reader].stage == :copying { :working } else { :done }
+  claim if before.stage == :copying {
+    bytes_left(device.readers[reader]) == max(bytes_left(before) - max_bytes, 0)
+      and work_left(device) < work_left(old device)
+  }
 
   device.step_reader(Reader(reader), max_bytes)
 }

@@ -1,0 +1,66 @@
+part of device
+
+// When a writer may wait, and why nobody waits forever.
+
+// Whether a reader is copying a block.
+spec fn is_pinned(device: Modeled, block: Int) -> Bool {
+  any r in 0..device.readers.size {
+    device.readers[r].stage == :copying and device.readers[r].block == block
+  }
+}
+
+// Whether a write to a sector has been committed, and isn't done.
+spec fn is_locked(device: Modeled, sector: Int) -> Bool {
+  any w in 0..device.writers.size {
+    is_committed(device.writers[w]) and device.writers[w].sector == sector
+  }
+}
+
+// The only two reasons to wait.
+spec fn is_held_up(device: Modeled, writer: Int) -> Bool {
+  require 0 <= writer < device.writers.size
+
+  state = device.writers[writer]
+  (state.stage == :copy_bytes and is_pinned(device, state.spare))
+    or (state.stage == :commit and is_locked(device, state.sector))
+}
+
+// The most steps that a write can still take, apart from those that wait.
+spec fn steps_left(state: WriterState) -> Int {
+  match state.stage {
+    :copy_bytes => 6 + state.bytes.size - state.copied
+    :note_swap => 6
+    :save_block => 5
+    :commit => 4
+    :save_commit => 3
+    :flip => 2
+    :save_flip => 1
+    :idle => 0
+  }
+}
+
+spec fn bytes_left(state: ReaderState) -> Int {
+  if state.stage == :copying { state.bytes.size - state.copied } else { 0 }
+}
+
+// The same, for all the writes and reads that are under way. Only beginning another adds to it.
+spec fn work_left(device: Modeled) -> Int {
+  device.writers.sum(state => steps_left(state)) + device.readers.sum(state => bytes_left(state))
+}
+
+spec fn is_at_rest(device: Modeled) -> Bool {
+  (every state in device.writers { state.stage == :idle })
+    and every state in device.readers { state.stage != :copying }
+}
+
+// Until everyone has finished, there's work left, and someone whose next step won't wait.
+// steps.stet claims that each such step leaves less work, so they all finish, in whatever order
+// they step.
+pub proof fn there_is_no_deadlock(device: Modeled) {
+  require is_sound(device), not is_at_rest(device)
+  claim work_left(device) > 0
+  claim (any state in device.readers { state.stage == :copying })
+    or any w in 0..device.writers.size {
+      device.writers[w].stage != :idle and not is_held_up(device, w)
+    }
+}
