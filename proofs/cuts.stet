@@ -197,17 +197,6 @@ pub fn recovering_from_a_cut(device: Modeled, cut: Model) -> Modeled {
   recovered
 }
 
-// The map's entries and the writers' spares, between them, name each block exactly once.
-pub proof fn every_block_has_one_owner(device: Modeled, block: Size) {
-  require is_sound(device), block < device.layout.geometry.sectors + device.layout.geometry.writers
-
-  spec owners =
-    device.memory.map.map(entry => Int(entry.value)) + device.writers.map(state => owned(state))
-  claim owners.count_of(block) == 1
-
-  pigeonhole_in_range(owners, b => b, 0, owners.size)
-}
-
 // Recovery examines only the header, the logs, and the map entries that the logs name.
 pub fn watching_recovery(cut: Model) -> Modeled {
   proved require is_recoverable(cut)

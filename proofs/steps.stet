@@ -145,14 +145,15 @@ pub fn reading_at_once(device: Modeled, sector: Size, edit into: [u8]) {
 spec fn changes_only_reader(before: Modeled, after: Modeled, reader: Int) -> Bool {
   identical(after.memory, before.memory)
     and after.writers == before.writers
-    and after.readers.size >= before.readers.size
+    and after.readers.size == max(before.readers.size, reader + 1)
     and every r in 0..before.readers.size { r == reader or after.readers[r] == before.readers[r] }
 }
 
 pub fn adding_a_reader(edit device: Modeled) -> Reader {
   proved require is_sound(device)
   claim is_sound(device), changes_only_reader(old device, device, Int(result))
-  claim Int(result) == old device.readers.size
+  claim Int(result) == old device.readers.size, device.readers.size == Int(result) + 1
+  claim device.readers[Int(result)].stage == :idle, work_left(device) == work_left(old device)
 
   device.add_reader()
 }
@@ -164,7 +165,9 @@ pub fn beginning_a_read(edit device: Modeled, reader: Size, sector: Size) {
   claim succeeds == (old device.readers[reader].stage != :copying)
   claim if succeeds {
     state = device.readers[reader]
-    state.stage == :copying and device.memory.blocks[state.block].bytes == contents(device, sector)
+    state.stage == :copying
+      and state.block == device.block_of(sector)
+      and device.memory.blocks[state.block].bytes == contents(device, sector)
   } else {
     device.readers == old device.readers
   }
@@ -202,6 +205,16 @@ pub fn canceling_a_read(edit device: Modeled, reader: Size) {
   proved require is_sound(device), reader < device.readers.size
   claim never panics
   claim is_sound(device), changes_only_reader(old device, device, reader)
+  claim succeeds and device.readers[reader].stage == :idle
+  claim device.bytes_read(Reader(reader)) fails :not_read_yet
+  claim work_left(device) <= work_left(old device)
+
+  // The block is let go: one stays pinned only if another reader is copying it.
+  claim every block in 0..device.memory.blocks.size {
+    is_pinned(device, block) == any r, state in old device.readers {
+      r != reader and state.stage == :copying and state.block == block
+    }
+  }
 
   device.cancel_read(Reader(reader))
 }
