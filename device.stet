@@ -3,6 +3,7 @@
 
 part reading, recovery, writing
 part proofs/cuts, proofs/owners, proofs/progress, proofs/soundness, proofs/steps
+part proofs/whole_writes
 
 import ./errors { Error }
 import ./layout { Geometry, Layout, header_size, log_incoming_at, log_sector_at, log_spare_at }

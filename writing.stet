@@ -24,7 +24,13 @@ fn WriterState.is_swapping(self) -> Bool { @stage is :save_commit | :flip | :sav
 // their steps.
 pub fn Device.write(edit self, writer: Writer, sector: Int, bytes: [u8]) fails Error {
   @fill_spare(writer, sector, bytes)
-  while @step_writer(writer) == :working {}
+  loop {
+    match @step_writer(writer) {
+      :working => {}
+      :waiting => panic("nobody was in the way, and nobody else has moved")
+      :done => return
+    }
+  }
 }
 
 // Begins a write that won't have to wait, and copies all of its bytes.

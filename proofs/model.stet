@@ -12,7 +12,16 @@ import ../memory { Memory }
 pub data Word { value: u64, fallback: u64?, is_saved: Bool, is_flushed: Bool }
 pub data Block { bytes: List<u8>, is_saved: Bool, is_flushed: Bool }
 pub data LogWords { sector: Word, incoming: Word, spare: Word }
-pub data Model { layout: Layout, logs: List<LogWords>, map: List<Word>, blocks: List<Block> }
+pub type Operation = store(Int, u64) | write(Int, List<u8>) | flush(Int, Size) | fence
+
+// With the history, two calls that leave the same model have passed through the same states too.
+pub data Model {
+  layout: Layout,
+  logs: List<LogWords>,
+  map: List<Word>,
+  blocks: List<Block>,
+  history: ProofOnly<List<Operation>> = proof_only([]),
+}
 
 pub spec fn Model.has_shape(self) -> Bool {
   geometry = @layout.geometry
@@ -42,6 +51,7 @@ pub Model is Memory {
   }
 
   fn store(edit self, at: Int, word: u64) {
+    @history = proof_only(@history + [:store(at, word)])
     if at >= @layout.map_at {
       @map[(at - @layout.map_at) / 8].store(word)
     } else {
@@ -60,6 +70,7 @@ pub Model is Memory {
   }
 
   fn write(edit self, at: Int, bytes: [u8]) {
+    @history = proof_only(@history + [:write(at, bytes)])
     (block, offset) = locate(@layout, at)
     @blocks[block].bytes[offset..offset + bytes.size].copy_from(bytes)
     @blocks[block].is_saved = false
@@ -67,6 +78,7 @@ pub Model is Memory {
   }
 
   fn flush(edit self, at: Int, size: Size) {
+    @history = proof_only(@history + [:flush(at, size)])
     end = at + size
     @logs = List.filled_by(@logs.size, i => LogWords {
       sector: @logs[i].sector.flushed_if(at <= 64 * i + 64 < end),
@@ -82,6 +94,7 @@ pub Model is Memory {
   }
 
   fn fence(edit self) {
+    @history = proof_only(@history + [:fence])
     @logs = @logs.map(log => LogWords {
       sector: log.sector.fenced(),
       incoming: log.incoming.fenced(),
