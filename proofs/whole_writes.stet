@@ -68,3 +68,19 @@ pub fn write_on_the_model(edit device: Modeled, writer: Size, sector: Size, byte
     }
   }
 }
+
+// No power cut can take back a `write` that has returned.
+pub fn cutting_after_a_write(
+  edit device: Modeled,
+  writer: Size,
+  sector: Size,
+  bytes: [u8],
+  cut: Model,
+) {
+  proved require is_sound(device), writer < device.writers.size, sector < device.memory.map.size
+  claim if succeeds and could_leave(device.memory, cut) {
+    contents(recovering_from_a_cut(device, cut), sector) == bytes
+  }
+
+  write_on_the_model(edit device, writer, sector, bytes)
+}
