@@ -61,10 +61,86 @@ pub proof fn a_crash_is_recoverable(device: Modeled) {
   claim is_recoverable(device.memory), preserves(device.memory, device)
 }
 
-// The main theorem. Whenever a device stops, and whichever words are lost, recovery succeeds.
+// Whether a memory preserves a device as it is, and would after any power cut. The next three
+// lemmas say that a device's memory starts out so, and stays so through any number of cuts and of
+// recoveries that are stopped partway.
+spec fn is_safe(memory: Model, device: Modeled) -> Bool {
+  preserves(memory, device) and every cut: Model {
+    if could_leave(memory, cut) { preserves(cut, device) }
+  }
+}
+
+pub proof fn stopping_is_safe(device: Modeled) {
+  require is_sound(device)
+  claim is_safe(device.memory, device)
+
+  a_crash_is_recoverable(device)
+  prove every cut: Model {
+    if could_leave(device.memory, cut) { preserves(cut, device) }
+  } by {
+    a_cut_is_recoverable(device, cut)
+  }
+}
+
+pub proof fn another_cut_is_safe(device: Modeled, memory: Model, cut: Model) {
+  require is_safe(memory, device), could_leave(memory, cut)
+  claim is_safe(cut, device)
+
+  prove every next: Model {
+    if could_leave(cut, next) { could_leave(memory, next) }
+  }
+}
+
+pub proof fn part_of_a_recovery_is_safe(device: Modeled, start: Model, now: Model) {
+  require is_safe(start, device), is_partly_recovered(start, now)
+  claim is_safe(now, device)
+
+  a_flip_changes_no_outcome(start, now)
+  the_outcome_is_all_that_matters(device, start, now)
+  prove every cut: Model {
+    if could_leave(now, cut) { preserves(cut, device) }
+  } by {
+    if are_logs_saved(now) {
+      saved_logs_decide_the_outcome(now, cut)
+      the_outcome_is_all_that_matters(device, now, cut)
+    } else {
+      prove could_leave(start, cut)
+    }
+  }
+}
+
+// Recovery would give each sector the same block from either memory, with the same bytes.
+spec fn has_same_outcome(before: Model, after: Model) -> Bool {
+  is_recoverable(before)
+    and is_recoverable(after)
+    and identical(before.layout, after.layout)
+    and every s in 0..before.map.size {
+      every b in 0..before.blocks.size {
+        if is_due(after, s, b) {
+          is_due(before, s, b) and after.blocks[b].bytes == before.blocks[b].bytes
+        }
+      }
+    }
+}
+
+proof fn a_flip_changes_no_outcome(start: Model, now: Model) {
+  require is_recoverable(start), is_partly_recovered(start, now)
+  claim has_same_outcome(start, now)
+}
+
+proof fn saved_logs_decide_the_outcome(memory: Model, cut: Model) {
+  require is_recoverable(memory), are_logs_saved(memory), could_leave(memory, cut)
+  claim has_same_outcome(memory, cut)
+}
+
+proof fn the_outcome_is_all_that_matters(device: Modeled, before: Model, after: Model) {
+  require preserves(before, device), has_same_outcome(before, after)
+  claim preserves(after, device)
+}
+
+// The main theorem. However a device was stopped, and whichever words were lost, recovery succeeds.
 pub fn recovering_from_a_cut(device: Modeled, left: Model) -> Modeled {
-  proved require is_sound(device),
-    could_leave(device.memory, left) or identical(device.memory, left)
+  proved require preserves(left, device)
   claim never panics
   claim terminates
   claim succeeds
@@ -73,12 +149,6 @@ pub fn recovering_from_a_cut(device: Modeled, left: Model) -> Modeled {
     and is_at_rest(result)
   claim succeeds
     and every s in 0..device.memory.map.size { may_hold(device, s, contents(result, s)) }
-
-  proof if could_leave(device.memory, left) {
-    a_cut_is_recoverable(device, left)
-  } else {
-    a_crash_is_recoverable(device)
-  }
 
   recovered = recover_on_the_model(left)
   proof a_recovered_device_is_sound(recovered, left)

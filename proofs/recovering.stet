@@ -176,6 +176,11 @@ pub fn recover_on_the_model(start: Model) -> Modeled {
   claim terminates
   claim succeeds and is_recovered_from(result, start)
 
+  // This is all that a cut or a crash in the middle can find.
+  claim before Model.store(now, _, _) { is_partly_recovered(start, now) }
+  claim before Model.flush(now, _, _) { is_partly_recovered(start, now) }
+  claim before Model.fence(now) { is_partly_recovered(start, now) }
+
   var memory = copy start
   layout = Layout.load(memory)
   prove identical(layout, start.layout)
