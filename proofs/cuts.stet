@@ -155,19 +155,6 @@ pub fn recovering_from_a_cut(device: Modeled, left: Model) -> Modeled {
   recovered
 }
 
-// Recovery examines only the header, the logs, and the map entries that the logs name.
-pub fn watching_recovery(cut: Model) -> Modeled {
-  proved require is_recoverable(cut)
-  claim before Model.load(_, at) {
-    at < cut.layout.map_at or any log in cut.logs { at == cut.layout.map_at + 8 * log.sector.value }
-  }
-
-  claim Model.store.calls.size <= cut.layout.geometry.writers
-  claim Model.read never called, Model.write never called
-
-  Device.recover(cut)
-}
-
 // Where it all starts: a new device is sound.
 pub fn opening_a_new_device(layout: Layout) -> Modeled {
   claim succeeds and is_sound(result)

@@ -244,3 +244,43 @@ proof fn a_recovered_device_is_sound(device: Modeled, start: Model) {
   claim is_sound(device)
   claim every s in 0..start.map.size { is_due(start, s, Int(device.memory.map[s].value)) }
 }
+
+// The address of the map entry that a log names.
+spec fn named_entry_at(memory: Model, log: LogWords) -> Int {
+  memory.layout.map_at + 8 * log.sector.value
+}
+
+// Recovery touches only the header, the logs, and the map entries that the logs name.
+pub fn watching_recovery(start: Model) -> Modeled {
+  proved require is_recoverable(start)
+  spec writers = start.logs.size
+  spec logs_end = 64 + 64 * writers
+  claim before Model.load(_, at) {
+    at < logs_end or any log in start.logs { at == named_entry_at(start, log) }
+  }
+
+  claim before Model.flush(_, at, size) {
+    at + size <= logs_end
+      or (size == 8 and any log in start.logs { at == named_entry_at(start, log) })
+  }
+
+  // Each store turns such an entry from the log's spare to its incoming block.
+  claim before Model.store(now, at, word) {
+    any log in start.logs {
+      at == named_entry_at(start, log)
+        and now.load(at) == log.spare.value
+        and word == log.incoming.value
+    }
+  }
+
+  claim Model.read never called, Model.write never called
+
+  // What it saves grows with the number of writers, and not with the device's size.
+  claim Model.store.calls.size <= writers
+  claim Model.flush.calls.size <= 1 + writers
+  claim Model.fence.calls.size <= 2
+
+  proof unfold load_logs
+  proof unfold Layout.load
+  Device.recover(start)
+}
