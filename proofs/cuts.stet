@@ -50,15 +50,41 @@ spec fn preserves(memory: Model, device: Modeled) -> Bool {
     }
 }
 
-pub proof fn a_cut_is_recoverable(device: Modeled, cut: Model) {
-  require is_sound(device), could_leave(device.memory, cut)
+// Whether `now` is a device's memory, or what the next step makes of it before its last operation.
+// By then it may have flushed anything, or noted its sector but not its block.
+spec fn is_within_a_step(device: Modeled, now: Model) -> Bool {
+  memory = device.memory
+  is_in_range(device)
+    and keeps_blocks(memory, now)
+    and (every s in 0..memory.map.size { keeps_word(memory.map[s], now.map[s]) })
+    and every w in 0..memory.logs.size {
+      keeps_word(memory.logs[w].incoming, now.logs[w].incoming)
+        and keeps_word(memory.logs[w].spare, now.logs[w].spare)
+        and (keeps_word(memory.logs[w].sector, now.logs[w].sector)
+          or (device.writers[w].stage == :note_swap
+            and stays_below(now.logs[w].sector, now.map.size)))
+    }
+}
+
+pub fn watching_a_step(edit device: Modeled, writer: Size, max_bytes: StepSize) -> Progress {
+  proved require is_sound(device), writer < device.writers.size
+  claim before Model.store(now, _, _) { is_within_a_step(old device, now) }
+  claim before Model.write(now, _, _) { is_within_a_step(old device, now) }
+  claim before Model.flush(now, _, _) { is_within_a_step(old device, now) }
+  claim before Model.fence(now) { is_within_a_step(old device, now) }
+
+  device.step_writer(Writer(writer), max_bytes)
+}
+
+pub proof fn a_cut_is_recoverable(device: Modeled, now: Model, cut: Model) {
+  require is_sound(device), is_within_a_step(device, now), could_leave(now, cut)
   claim is_recoverable(cut), preserves(cut, device)
 }
 
 // The program may die while the power stays on.
-pub proof fn a_crash_is_recoverable(device: Modeled) {
-  require is_sound(device)
-  claim is_recoverable(device.memory), preserves(device.memory, device)
+pub proof fn a_crash_is_recoverable(device: Modeled, now: Model) {
+  require is_sound(device), is_within_a_step(device, now)
+  claim is_recoverable(now), preserves(now, device)
 }
 
 // Whether a memory preserves a device as it is, and would after any power cut. The next three
@@ -70,15 +96,17 @@ spec fn is_safe(memory: Model, device: Modeled) -> Bool {
   }
 }
 
-pub proof fn stopping_is_safe(device: Modeled) {
-  require is_sound(device)
-  claim is_safe(device.memory, device)
+pub proof fn stopping_is_safe(device: Modeled, now: Model) {
+  require is_sound(device), identical(now, device.memory) or is_within_a_step(device, now)
+  claim is_safe(now, device)
 
-  a_crash_is_recoverable(device)
+  prove is_within_a_step(device, now)
+
+  a_crash_is_recoverable(device, now)
   prove every cut: Model {
-    if could_leave(device.memory, cut) { preserves(cut, device) }
+    if could_leave(now, cut) { preserves(cut, device) }
   } by {
-    a_cut_is_recoverable(device, cut)
+    a_cut_is_recoverable(device, now, cut)
   }
 }
 

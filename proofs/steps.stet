@@ -58,6 +58,8 @@ pub fn beginning_a_write(edit device: Modeled, writer: Size, sector: Size, bytes
     keeps_writes(old device, device, writer),
     keeps_reads(old device, device)
 
+  claim identical(device.memory, old device.memory)
+
   device.begin_write(Writer(writer), sector, bytes)
 }
 
@@ -128,6 +130,10 @@ pub fn filling_a_spare(edit device: Modeled, writer: Size, sector: Size, bytes: 
   claim keeps_sectors(old device, device, none),
     keeps_writes(old device, device, writer),
     keeps_reads(old device, device)
+
+  // It's a single operation, so no cut can fall between two.
+  claim Model.write.calls.size <= 1
+  claim Model.store never called, Model.flush never called, Model.fence never called
 
   device.fill_spare(Writer(writer), sector, bytes)
 }

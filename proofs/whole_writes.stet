@@ -83,5 +83,5 @@ pub fn cutting_after_a_write(
   }
 
   write_on_the_model(edit device, writer, sector, bytes)
-  proof if could_leave(device.memory, cut) { a_cut_is_recoverable(device, cut) }
+  proof if could_leave(device.memory, cut) { a_cut_is_recoverable(device, device.memory, cut) }
 }
