@@ -2,13 +2,14 @@
 // which is then swapped with the sector's block, so that the old one is the next spare.
 
 part reading, recovery, writing
-part proofs/cuts, proofs/owners, proofs/progress, proofs/recovering
+part proofs/cuts, proofs/formatting, proofs/owners, proofs/progress, proofs/recovering
 part proofs/soundness, proofs/steps, proofs/whole_writes
 
 import ./errors { Error }
 import ./layout { Geometry, Layout, header_size, log_incoming_at, log_sector_at, log_spare_at }
 import ./layout { line_size, log_size, magic, magic_at }
 import ./memory { Memory, word_size }
+import ./proofs/flat_model { FlatModel }
 import ./proofs/model { LogWords, Model, Word }
 
 // A format saves this much at a time, so that a simulated memory has few changes to remember.

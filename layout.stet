@@ -43,7 +43,20 @@ pub type Layout {
   claim @blocks_at % line_size == 0
   claim @size == @blocks_at + (@geometry.sectors + @geometry.writers) * @geometry.sector_size
 
+spec fn is_possible(geometry: Geometry) -> Bool {
+  Geometry { sector_size, sectors, writers } = geometry
+  lines = 1 + writers + (sectors + 7) / 8
+  sector_size >= 8
+    and sector_size % 8 == 0
+    and sectors >= 1
+    and writers >= 1
+    and 64 * lines + (sectors + writers) * sector_size <= 1 << 56
+}
+
 pub fn Layout.new(geometry: Geometry) -> Layout fails Error {
+  claim succeeds == is_possible(geometry)
+  claim if succeeds { result.geometry == geometry }
+
   Geometry { sector_size, sectors, writers } = geometry
   if sector_size < 1 or sector_size % word_size != 0 { fail :bad_geometry }
   if sectors < 1 or writers < 1 { fail :bad_geometry }

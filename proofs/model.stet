@@ -129,7 +129,7 @@ fn Word.flushed_if(self, is_covered: Bool) -> Word {
 
 fn Word.fenced(self) -> Word { Word { ..self, is_saved: @is_saved or @is_flushed } }
 
-// What a format leaves. model.tests compares this with the real one.
+// What a format leaves, as formatting.stet proves.
 pub fn Model.formatted(layout: Layout) -> Model {
   geometry = layout.geometry
   zeros = List.filled(geometry.sector_size, u8(0))
