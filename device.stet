@@ -7,7 +7,7 @@ part proofs/soundness, proofs/steps, proofs/whole_writes
 
 import ./errors { Error }
 import ./layout { Geometry, Layout, header_size, log_incoming_at, log_sector_at, log_spare_at }
-import ./layout { line_size, log_size, magic, magic_at }
+import ./layout { is_formatted, line_size, log_size, magic, magic_at }
 import ./memory { Memory, word_size }
 import ./proofs/flat_model { FlatModel }
 import ./proofs/model { LogWords, Model, Word }

@@ -4,10 +4,17 @@
 import ../memory { Memory }
 import ./model { Operation }
 
-// A cut may leave the value, or any earlier one that the word has held since it was saved.
+// `earlier` has the other values that the word has held since it was saved.
 pub data FlatWord { value: u64, earlier: List<u64> = [], is_flushed: Bool = false }
 
 pub data FlatModel { words: List<FlatWord>, history: ProofOnly<List<Operation>> = proof_only([]) }
+
+// Whether a power cut could turn this memory into another.
+pub spec fn FlatModel.could_become(self, after: FlatModel) -> Bool {
+  after.words.size == @words.size and every i, word in after.words {
+    word.earlier.is_empty() and (word.value == @words[i].value or @words[i].earlier.has(word.value))
+  }
+}
 
 pub FlatModel is Memory {
   fn size(self) -> Size { 8 * @words.size }

@@ -70,6 +70,20 @@ spec fn is_new_device(device: Device<FlatModel>) -> Bool {
     }
 }
 
+// Only the magic has been touched, or it's gone for good, or all the rest is finished and saved.
+spec fn is_partly_formatted(start: FlatModel, now: FlatModel, layout: Layout) -> Bool {
+  is_losing_its_magic(start, now) or holds_for_good(now, 0, 0) or lacks_only_magic(now, layout)
+}
+
+spec fn is_losing_its_magic(start: FlatModel, now: FlatModel) -> Bool {
+  now.words.size == start.words.size and every i in 0..start.words.size {
+    before = start.words[i]
+    after = now.words[i]
+    (after.value == before.value and after.earlier == before.earlier)
+      or (i == 0 and after.value == 0 and after.earlier == before.earlier + [before.value])
+  }
+}
+
 // The real `format` has all of the next function's claims, as `write` does in whole_writes.stet.
 pub fn formatting(start: FlatModel, geometry: Geometry) -> Device<FlatModel> {
   claim same as format_on_the_model
@@ -82,6 +96,12 @@ pub fn format_on_the_model(start: FlatModel, geometry: Geometry) -> Device<FlatM
   claim terminates
   claim succeeds == (geometry.memory_size() returns size and size <= start.size())
   claim if succeeds { result.layout.geometry == geometry and is_new_device(result) }
+
+  // This is all that a cut or a crash in the middle can find.
+  claim before FlatModel.store(now, _, _) { is_partly_formatted(start, now, Layout(geometry)) }
+  claim before FlatModel.write(now, _, _) { is_partly_formatted(start, now, Layout(geometry)) }
+  claim before FlatModel.flush(now, _, _) { is_partly_formatted(start, now, Layout(geometry)) }
+  claim before FlatModel.fence(now) { is_partly_formatted(start, now, Layout(geometry)) }
 
   var memory = copy start
   layout = Layout(geometry)
@@ -146,6 +166,9 @@ fn opening_a_flat_device(start: FlatModel, layout: Layout) -> Device<FlatModel> 
   claim never panics
   claim terminates
   claim succeeds and identical(result.layout, layout) and is_new_device(result)
+  claim FlatModel.store never called, FlatModel.write never called
+  claim before FlatModel.flush(now, _, _) { is_new_memory(now, layout) }
+  claim before FlatModel.fence(now) { is_new_memory(now, layout) }
 
   var memory = copy start
   proof a_layout_is_whole_words(layout)
@@ -233,4 +256,16 @@ pub proof fn a_new_device_is_sound(made: Device<FlatModel>, device: Modeled) {
   }
 
   a_layout_is_whole_words(made.layout)
+}
+
+// A cut during a format leaves a memory that isn't formatted, or one that a cut just before the
+// format could have left, or the new device.
+pub proof fn a_cut_never_leaves_half_a_device(
+  start: FlatModel,
+  now: FlatModel,
+  cut: FlatModel,
+  layout: Layout,
+) {
+  require is_partly_formatted(start, now, layout), now.could_become(cut)
+  claim not is_formatted(cut) or start.could_become(cut) or is_new_memory(cut, layout)
 }
