@@ -12,17 +12,27 @@ pub proof fn every_block_has_one_owner(device: Modeled, block: Size) {
 }
 
 // `block_of` and `spare_of` report just that, and refuse only a number that's out of range.
-pub proof fn a_caller_sees_the_owners(device: Modeled, number: Int) {
-  require is_sound(device)
-  claim if 0 <= number < device.geometry().sectors {
-    device.block_of(number) == device.memory.map[number].value
+
+pub fn asking_for_a_block(device: Modeled, sector: Int) -> Size {
+  proved require is_sound(device)
+  claim never panics
+  claim if 0 <= sector < device.memory.map.size {
+    succeeds and result == device.memory.map[sector].value
   } else {
-    device.block_of(number) fails :no_such_sector
+    fails :no_such_sector
   }
 
-  claim if 0 <= number < device.geometry().writers {
-    device.spare_of(Writer(number)) == owned(device.writers[number])
+  device.block_of(sector)
+}
+
+pub fn asking_for_a_spare(device: Modeled, writer: Int) -> Size {
+  proved require is_sound(device)
+  claim never panics
+  claim if 0 <= writer < device.writers.size {
+    succeeds and result == owned(device.writers[writer])
   } else {
-    device.spare_of(Writer(number)) fails :no_such_writer
+    fails :no_such_writer
   }
+
+  device.spare_of(Writer(writer))
 }

@@ -268,7 +268,7 @@ pub fn watching_recovery(start: Model) -> Modeled {
   claim before Model.store(now, at, word) {
     any log in start.logs {
       at == named_entry_at(start, log)
-        and now.load(at) == log.spare.value
+        and now.map.get(Int(log.sector.value))?.value == log.spare.value
         and word == log.incoming.value
     }
   }

@@ -172,7 +172,7 @@ pub fn beginning_a_read(edit device: Modeled, reader: Size, sector: Size) {
   claim if succeeds {
     state = device.readers[reader]
     state.stage == :copying
-      and state.block == device.block_of(sector)
+      and state.block == device.memory.map[sector].value
       and device.memory.blocks[state.block].bytes == contents(device, sector)
   } else {
     device.readers == old device.readers
@@ -205,6 +205,19 @@ pub fn a_readers_step(edit device: Modeled, reader: Size, max_bytes: StepSize) -
   }
 
   device.step_reader(Reader(reader), max_bytes)
+}
+
+// A reader's bytes are never shown while they're only part of a sector.
+pub fn asking_for_the_bytes(device: Modeled, reader: Size) -> [u8] {
+  proved require reader < device.readers.size
+  claim never panics
+  claim if device.readers[reader].stage == :finished {
+    succeeds and result == device.readers[reader].bytes
+  } else {
+    fails :not_read_yet
+  }
+
+  device.bytes_read(Reader(reader))
 }
 
 pub fn canceling_a_read(edit device: Modeled, reader: Size) {
