@@ -79,14 +79,14 @@ pub Model is Memory {
 
   fn flush(edit self, at: Int, size: Size) {
     @history = proof_only(@history + [:flush(at, size)])
-    end = at + size
+    last = at + size - 8  // Only a word that's wholly covered is flushed.
     @logs = List.filled_by(@logs.size, i => LogWords {
-      sector: @logs[i].sector.flushed_if(at <= 64 * i + 64 < end),
-      incoming: @logs[i].incoming.flushed_if(at <= 64 * i + 72 < end),
-      spare: @logs[i].spare.flushed_if(at <= 64 * i + 80 < end),
+      sector: @logs[i].sector.flushed_if(at <= 64 * i + 64 <= last),
+      incoming: @logs[i].incoming.flushed_if(at <= 64 * i + 72 <= last),
+      spare: @logs[i].spare.flushed_if(at <= 64 * i + 80 <= last),
     })
 
-    @map = List.filled_by(@map.size, i => @map[i].flushed_if(at <= @layout.map_at + 8 * i < end))
+    @map = List.filled_by(@map.size, i => @map[i].flushed_if(at <= @layout.map_at + 8 * i <= last))
     if at >= @layout.blocks_at and size == @layout.geometry.sector_size {
       (block, offset) = locate(@layout, at)
       if offset == 0 { @blocks[block].is_flushed = true }

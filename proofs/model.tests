@@ -2,10 +2,14 @@ import random
 import ../device { Device, Writer }
 import ../layout { Geometry, log_incoming_at, log_sector_at, log_spare_at }
 import ../simulated { SimulatedMemory }
+import ./flat_model { FlatModel, FlatWord }
+
+fn may_be_anything(word: Word) -> Bool { not word.is_saved and word.fallback is none }
 
 // Compares a word with the simulated memory, both as it is and after a power cut.
 fn check_word(word: Word, at: Int, memory: SimulatedMemory, cut: SimulatedMemory) {
   expect memory.load(at) == word.value
+  if may_be_anything(word) { return }
   expect cut.load(at) == word.value or (not word.is_saved and word.fallback == cut.load(at))
 }
 
@@ -43,6 +47,12 @@ test "the model starts as a real format does, and allows every simulated cut" (s
     cut.cut_power(rng.next())
     check_model(modeled.memory, simulated.memory, cut)
 
+    // A device never stores a word twice without saving it.
+    expect not modeled.memory.map.any(may_be_anything)
+    for log in modeled.memory.logs {
+      expect not [log.sector, log.incoming, log.spare].any(may_be_anything)
+    }
+
     writer = Writer(rng.below(geometry.writers))
     max_bytes = rng.between(1, 32)
     progress = simulated.step_writer(writer, max_bytes)
@@ -53,5 +63,66 @@ test "the model starts as a real format does, and allows every simulated cut" (s
       simulated.begin_write(writer, sector, bytes)
       modeled.begin_write(writer, sector, bytes)
     }
+  }
+}
+
+// The test above only makes the operations of a correct device. A proof has to fail for a wrong one
+// too, so the model mustn't call anything saved that isn't.
+test "after any operations, the model allows every simulated cut" (seed: u64) {
+  var rng = random.new(seed)
+  layout = Layout(Geometry { sector_size: 16, sectors: 2, writers: 2 })
+  words = [64, 72, 80, 128, 136, 144, 192, 200]
+  var model = Model.formatted(layout)
+  var memory = Device.format(SimulatedMemory(layout.size), layout.geometry).into_memory()
+  for _ in 0..200 {
+    word_at = words[rng.below(words.size)]
+    block_at = layout.block_at(rng.below(4))
+    offset = rng.below(16)
+    operation: Operation = match rng.below(6) {
+      0 => :store(word_at, rng.next())
+      1 => :write(block_at + offset, rng.bytes(rng.between(1, 16 - offset)))
+      2 => :flush(word_at - offset, rng.below(80))
+      3 => :flush(block_at, 8 * rng.below(3))
+      4 => :flush(block_at - offset, 16)
+      else => :fence
+    }
+
+    operation.apply(edit model)
+    operation.apply(edit memory)
+    var cut = copy memory
+    cut.cut_power(rng.next())
+    check_model(model, memory, cut)
+  }
+}
+
+test "after any operations, the flat model allows every simulated cut" (seed: u64) {
+  var rng = random.new(seed)
+  var model = FlatModel { words: List.filled(8, FlatWord { value: 0 }) }
+  var memory = SimulatedMemory(64)
+  for _ in 0..200 {
+    operation: Operation = match rng.below(4) {
+      0 => :store(8 * rng.below(8), rng.next())
+      1 => :write(8 * rng.below(6), rng.bytes(8 * rng.below(4)))
+      2 => :flush(rng.below(33), rng.below(33))
+      else => :fence
+    }
+
+    operation.apply(edit model)
+    operation.apply(edit memory)
+    var cut = copy memory
+    cut.cut_power(rng.next())
+    for i, word in model.words {
+      expect model.load(8 * i) == memory.load(8 * i)
+      expect cut.load(8 * i) == word.value or word.earlier.has(cut.load(8 * i))
+    }
+  }
+}
+
+fn Operation.apply<M: Memory>(self, edit memory: M) {
+  match self {
+    :store(at, word) => memory.store(at, word)
+    :write(at, bytes) => memory.write(at, bytes)
+    :flush(at, size) => memory.flush(at, size)
+    :fence => memory.fence()
   }
 }
