@@ -264,6 +264,11 @@ pub fn watching_recovery(start: Model) -> Modeled {
       or (size == 8 and any log in start.logs { at == named_entry_at(start, log) })
   }
 
+  // It saves the header too, which a format that crashed at its very end may not have.
+  claim before Model.fence(_) {
+    any Model.flush(_, at, size) returned _ { at == 0 and size == logs_end }
+  }
+
   // Each store turns such an entry from the log's spare to its incoming block.
   claim before Model.store(now, at, word) {
     any log in start.logs {
