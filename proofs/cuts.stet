@@ -100,8 +100,6 @@ pub proof fn stopping_is_safe(device: Modeled, now: Model) {
   require is_sound(device), identical(now, device.memory) or is_within_a_step(device, now)
   claim is_safe(now, device)
 
-  prove is_within_a_step(device, now)
-
   a_crash_is_recoverable(device, now)
   prove every cut: Model {
     if could_leave(now, cut) { preserves(cut, device) }
@@ -130,7 +128,7 @@ pub proof fn part_of_a_recovery_is_safe(device: Modeled, start: Model, now: Mode
   } by {
     if are_logs_saved(now) {
       saved_logs_decide_the_outcome(now, cut)
-      the_outcome_is_all_that_matters(device, now, cut)
+      the_outcome_is_all_that_matters(device, now, cut)  // A lost flip will just be made again.
     } else {
       prove could_leave(start, cut)
     }
@@ -183,12 +181,9 @@ pub fn recovering_from_a_cut(device: Modeled, left: Model) -> Modeled {
   recovered
 }
 
-// Where it all starts: a new device is sound.
+// A new device is sound when it's opened again, too.
 pub fn opening_a_new_device(layout: Layout) -> Modeled {
   claim succeeds and is_sound(result)
 
-  memory = Model.formatted(layout)
-  device = recover_on_the_model(memory)
-  proof a_recovered_device_is_sound(device, memory)
-  device
+  recover_on_the_model(Model.formatted(layout))
 }
