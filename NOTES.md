@@ -17,6 +17,7 @@
 - A sector's size is any positive multiple of 8. A device has at least one sector and one writer, and takes at most 2^56 bytes.
 - A write that's cut off before `done` may come back as old or as new. Recovery finishes it if its commit was saved.
 - Of two writes to one sector that overlap in time, the one that commits last wins.
+- Writers don't queue, so one that's waiting can be overtaken by later writes to its sector.
 - Each sector is atomic by itself. There's no transaction over several.
 - A cut during a format leaves the earlier device, the new one, or a memory that isn't formatted.
 - Readers aren't saved, so add them again after a recovery.

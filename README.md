@@ -51,18 +51,31 @@ A map gives each sector's block. Each writer has one spare block, and a log of t
 Recovery asks one thing of each log: is its sector still mapped to its spare? If so, the flip was lost, and it's made again. layout.stet has the format.
 
 ## What's proved
-The proofs run the real code on a model of the memory, for any geometry, any number of readers and any order of steps. They assume that model (proofs/model.stet), and what a cut can leave in it (`could_leave` in proofs/cuts.stet). They cover the calls that return.
-- After a power cut between any two steps, recovery doesn't fail. Each sector is entirely as it read before the cut, or entirely what a writer had committed to it. That holds for each later cut too.
-- A sector changes only at a writer's flip, to exactly the bytes that it was given, and a write isn't done before its flip. So a cut can't undo a write that's done.
-- A block doesn't change while a reader is copying it, and the reader gets its sector as it was when it began.
-- After recovery, and after each step, every block is either mapped once or is exactly one writer's spare.
-- Recovery reads nothing but the header, the logs and the map entries that the logs name, and touches no block.
+The proofs run the real code on a model of the memory, for any geometry, any number of readers and any order of steps. A *stop* is a power cut, or a crash of the program with the power still on. It may come between any two operations on the memory, even inside a step or a call.
+
+| What | Where, in proofs/ |
+|-|-|
+| After a stop, recovery ends and succeeds. Each sector is entirely as it read before, or entirely what a writer had committed to it, and is the new one if that commit was saved. That's still so if recovery is itself stopped, any number of times. | cuts, recovering |
+| A sector changes only at a writer's flip, to exactly the bytes that it was given. A write isn't done until its flip is saved, so a stop can't undo one that's done. | steps |
+| `write` ends, and once it has returned no cut can take it back. Given a real writer and sector, it's refused only if the size is wrong, the writer is busy, a reader is copying its spare or another writer is swapping that sector. It then changes nothing. | whole_writes |
+| A writer's step says `waiting` for just those last two reasons, and then changes nothing. A reader never waits. | steps, progress |
+| Until everyone has finished, someone can move, and each move leaves less to do. So they all finish if they keep stepping, once no more writes or reads are begun. | steps, progress |
+| A block doesn't change while a reader is copying it. The reader gets its whole sector as it was when it began, and canceling lets the block go. | steps |
+| After recovery, and after each step, `block_of` and `spare_of` between them name every block exactly once. | owners |
+| Recovery loads and flushes nothing but the header, the logs and the map entries that the logs name, and touches no block. It makes at most one store for each writer, and only to flip such an entry. | recovering |
+| `format` accepts exactly the geometries that are valid and fit. Whatever the memory held, it leaves a saved device of zeros, which is where the other proofs start. A cut during it leaves what was there, the new device, or a memory that isn't formatted. | formatting |
+
+### Where the proofs stop
+- They assume two models of the memory, and what a cut can leave in each: flat_model.stet for `format`, and model.stet with `could_leave` in cuts.stet for the rest. They say nothing about your own `Memory`, or about one that's damaged.
+- Each claim is about one call or one stop. They chain, since each leaves what the next requires: `is_sound` of a running device, and `is_safe` of a stopped one's memory.
+- `write`, `recover` and `format` are generic, so their loops can't have invariants about a model. Each has a copy that does, such as `write_on_the_model`, and is proved to give the same result by the same stores, writes, flushes and fences. If you change one, change its copy too, or that proof fails.
+- Writers don't queue. One can be held up for as long as others keep beginning writes to its sector, and you step it only while they're swapping.
 
 ## What's only tested
-- That `format` leaves the state that the proofs start from, and that the model agrees with `SimulatedMemory`.
-- A cut in the middle of `format`, `recover` or `write`, and a restart with the power still on. Each step of `write` is proved, but not the loop that takes them.
-- That writers make progress, and nobody deadlocks.
-- The refusals of bad numbers and of damaged headers, logs and map entries, which are checked at run time.
+- `SimulatedMemory`, and that both models allow whatever it does.
+- A crash in the middle of `format` with the power still on, and opening a device whose format was cut off after its last store.
+- The refusals of damaged headers, logs and map entries, and of a writer, reader or sector that doesn't exist, which are checked at run time. The latter are proved only for `block_of` and `spare_of`.
+- Which error most refusals give.
 
 The tests also try every order of steps, with every outcome of a cut after each one, for two or three writers and a reader.
 

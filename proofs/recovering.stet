@@ -214,6 +214,7 @@ fn loading_logs(memory: Model) -> List<SwapLog> {
   load_logs(memory, memory.layout.geometry)
 }
 
+// The log's swap isn't pending, and the next fence will save its map entry.
 spec fn is_finished(log: SwapLog, memory: Model) -> Bool {
   log.sector < memory.map.size
     and memory.map[log.sector].value != log.spare
