@@ -1,3 +1,4 @@
+import random
 import ./simulated { SimulatedMemory }
 
 test "a write whose map entry is damaged partway is never reported done" {
@@ -21,4 +22,46 @@ test "a writer that met a damaged map entry can still write other sectors" {
   device.write(Writer(0), 2, [u8(2); 16])
   device.read(2, edit bytes)
   expect bytes == [u8(2); 16]
+}
+
+test "whenever a map entry is damaged, every writer can still write the others" (seed: u64) {
+  var rng = random.new(seed)
+  geometry = Geometry { sector_size: 16, sectors: rng.between(2, 4), writers: rng.between(1, 3) }
+  var device = Device.format(SimulatedMemory(geometry.memory_size()), geometry)
+  for number in 0..geometry.writers {
+    device.begin_write(Writer(number), rng.below(geometry.sectors), rng.bytes(16))
+    for _ in 0..rng.below(8) { _ = device.step_writer(Writer(number)) }
+  }
+
+  damaged = rng.below(geometry.sectors)
+  device.memory.store(device.layout.entry_at(damaged), u64(geometry.blocks() + rng.below(3)))
+
+  // This is enough for the writes to end one after another, each by being done or by failing.
+  for _ in 0..7 * geometry.writers {
+    for number in 0..geometry.writers {
+      _ = device.step_writer(Writer(number)) catch :damaged { continue }
+    }
+  }
+
+  var written = Map<Int, List<u8>>()
+  for number in 0..geometry.writers {
+    sector = (damaged + rng.between(1, geometry.sectors - 1)) % geometry.sectors
+    bytes = rng.bytes(16)
+    if rng.below(2) == 0 {
+      device.write(Writer(number), sector, bytes)
+    } else {
+      device.begin_write(Writer(number), sector, bytes)
+      while device.step_writer(Writer(number)) == :working {}
+    }
+
+    written[sector] = bytes
+  }
+
+  var memory = device.into_memory(), found = [u8(0); 16]
+  memory.cut_power(rng.next())
+  recovered = Device.recover(memory)
+  for sector, bytes in written {
+    recovered.read(sector, edit found)
+    expect found[..] == bytes
+  }
 }
