@@ -23,4 +23,4 @@
 - Readers aren't saved, so add them again after a recovery.
 - A step of a writer or a reader that has nothing to do says `done`.
 - There are no checksums. A number that's out of range in the header, a log or a map entry is reported as `damaged`, and so are two logs with one spare. Other corruption isn't noticed.
-- A damaged map entry fails only the reads and writes of its own sector. A write that meets one partway keeps failing, and is never reported done.
+- A damaged map entry fails only the reads and writes of its own sector. A write that finds one at its commit is given up, and is never reported done: its steps fail until its writer begins another write.

@@ -8,6 +8,10 @@ test "a write whose map entry is damaged partway is never reported done" {
   device.memory.store(device.layout.entry_at(1), 4)
   for _ in 0..3 { expect device.step_writer(Writer(0)) == :working }
   for _ in 0..3 { expect device.step_writer(Writer(0)) fails :damaged }
+
+  // A write that's refused doesn't make it forget that.
+  expect device.write(Writer(0), 2, [u8(2); 8]) fails :wrong_size
+  expect device.step_writer(Writer(0)) fails :damaged
 }
 
 test "a writer that met a damaged map entry can still write other sectors" {

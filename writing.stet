@@ -4,7 +4,16 @@ part of device
 //
 // A write is committed by one word, when the log names the sector's old block as the spare. So the
 // new block and the rest of the log are saved before that word, and the map is changed after it.
-type Stage = idle | copy_bytes | note_swap | save_block | commit | save_commit | flip | save_flip
+type Stage =
+  | idle
+  | copy_bytes
+  | note_swap
+  | save_block
+  | commit
+  | save_commit
+  | flip
+  | save_flip
+  | failed  // The commit found a damaged entry. The writer is free, but mustn't say `done`.
 
 type WriterState {
   stage: Stage = :idle,
@@ -55,7 +64,8 @@ pub fn Device.begin_write(edit self, writer: Writer, sector: Int, bytes: [u8]) f
 }
 
 // Takes a writer's next step. Once that says `done`, the write will outlast any power cut, and
-// further steps do nothing. It keeps failing if the sector's map entry has been damaged meanwhile.
+// further steps do nothing. If the commit finds the sector's map entry damaged, the write is given
+// up, and each step fails until the writer begins another.
 pub fn Device.step_writer(edit self, writer: Writer, max_bytes: StepSize = line_size) -> Progress
     fails Error {
   number = @check_writer(writer)
@@ -64,6 +74,7 @@ pub fn Device.step_writer(edit self, writer: Writer, max_bytes: StepSize = line_
   edit state = @writers[number]
   match state.stage {
     :idle => {}
+    :failed => fail :damaged
     :copy_bytes => {
       end = state.copied + min(max_bytes, state.bytes.size - state.copied)
       @memory.write(@layout.block_at(state.spare) + state.copied, state.bytes[state.copied..end])
@@ -81,8 +92,12 @@ pub fn Device.step_writer(edit self, writer: Writer, max_bytes: StepSize = line_
       state.stage = :commit
     }
     :commit => {
-      state.outgoing =
-        load_below(@memory, @layout.entry_at(state.sector), @layout.geometry.blocks())
+      entry_at = @layout.entry_at(state.sector)
+      state.outgoing = load_below(@memory, entry_at, @layout.geometry.blocks()) catch e {
+        state.stage = :failed
+        fail e
+      }
+
       @memory.store(log_spare_at(number), u64(state.outgoing))
       state.stage = :save_commit
     }
@@ -132,5 +147,5 @@ fn Device.check_write(self, writer: Writer, sector: Int, bytes: [u8]) fails Erro
   number = @check_writer(writer)
   _ = @block_of(sector)  // A write to a damaged entry could never finish.
   if bytes.size != @layout.geometry.sector_size { fail :wrong_size }
-  if @writers[number].stage != :idle { fail :busy }
+  if @writers[number].stage is not :idle | :failed { fail :busy }
 }

@@ -115,6 +115,7 @@ spec fn is_log_right(log: LogWords, state: WriterState) -> Bool {
       and (log.spare.is_saved or log.spare.fallback == u64(state.spare))
     :flip | :save_flip =>
       is_noted and is_note_saved and log.spare.value == state.outgoing and log.spare.is_saved
+    :failed => false  // Only damage gets a writer here.
   }
 }
 
