@@ -132,3 +132,14 @@ test "recovering 32 petabytes takes the header, two logs and two map entries" {
   expect device.block_of(last) == sectors and device.spare_of(ann) == last
   expect device.block_of(5) == 5 and device.spare_of(bo) == sectors + 1
 }
+
+test "recovering sectors of a terabyte takes no room for a sector" {
+  geometry = Geometry { sector_size: 1 << 40, sectors: 1, writers: 1 }
+  header = [(0, formatted().memory.load(0)), (8, 1 << 40), (16, 1), (24, 1)]
+  device = Device.recover(SparseMemory {
+    size_in_bytes: geometry.memory_size(),
+    words: Map.of_pairs(header + [(64, 0), (72, 1), (80, 1), (128, 0)]),
+  })
+
+  expect device.block_of(0) == 0 and device.spare_of(ann) == 1
+}
