@@ -1,3 +1,4 @@
+import random
 import untearable { Device, Geometry, Memory, SimulatedMemory, Writer }
 import ./helpers { TestDevice, after_each_cut, all, all_contents, contents, formatted }
 import ./helpers { owns_each_block_once, save_word, small, write_in_steps }
@@ -97,7 +98,8 @@ SparseMemory is Memory {
   fn write(edit self, _at: Int, _bytes: [u8]) { panic("wrote a block") }
 
   fn flush(edit self, _at: Int, size: Size) {
-    if size > 192 { panic("flushed {size} bytes") }
+    writers = Int(@load(24))
+    if size > 64 + 64 * writers { panic("flushed {size} bytes") }
   }
 
   fn fence(edit self) {}
@@ -142,4 +144,39 @@ test "recovering sectors of a terabyte takes no room for a sector" {
   })
 
   expect device.block_of(0) == 0 and device.spare_of(ann) == 1
+}
+
+// Any work or room that grew with either the number of sectors or their size would run out here.
+test "recovering a device of any shape takes only its logs" (seed: u64) {
+  var rng = random.new(seed)
+  size_bits = rng.between(3, 48)
+  geometry = Geometry {
+    sector_size: 1 << size_bits,
+    sectors: 1 << (52 - size_bits),
+    writers: rng.between(1, 8),
+  }
+
+  Geometry { sector_size, sectors, writers } = geometry
+  var words = Map.of_pairs([
+    (0, formatted().memory.load(0)),
+    (8, u64(sector_size)),
+    (16, u64(sectors)),
+    (24, u64(writers)),
+  ])
+
+  // Each writer committed a write to one of the last sectors, and its flip may have been lost.
+  for writer in 0..writers {
+    sector = sectors - 1 - writer
+    words[64 + 64 * writer] = u64(sector)
+    words[72 + 64 * writer] = u64(sectors + writer)
+    words[80 + 64 * writer] = u64(sector)
+    words[64 + 64 * writers + 8 * sector] =
+      u64(if rng.below(2) == 0 { sector } else { sectors + writer })
+  }
+
+  device = Device.recover(SparseMemory { size_in_bytes: geometry.memory_size(), words })
+  for writer in 0..writers {
+    sector = sectors - 1 - writer
+    expect device.block_of(sector) == sectors + writer and device.spare_of(Writer(writer)) == sector
+  }
 }
