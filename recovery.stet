@@ -16,10 +16,7 @@ pub fn Device.recover(take memory: M) -> Device<M> fails Error {
   finish_swaps(edit memory, layout, logs)
   memory.fence()
 
-  writers = logs.map(log => {
-    WriterState { spare: log.spare, bytes: List.filled(layout.geometry.sector_size, u8(0)) }
-  })
-
+  writers = logs.map(log => WriterState { spare: log.spare })
   Device { memory, layout, writers }
 }
 

@@ -19,7 +19,7 @@ type WriterState {
   stage: Stage = :idle,
   spare: Size,
   sector: Size = 0,
-  bytes: List<u8>,
+  bytes: List<u8> = [],  // This is empty until `begin_write`, so recovery needs no room for it.
   copied: Size = 0,
   outgoing: Size = 0,  // The sector's old block, from the commit on.
 }
@@ -57,7 +57,8 @@ fn Device.fill_spare(edit self, writer: Writer, sector: Int, bytes: [u8]) fails 
 pub fn Device.begin_write(edit self, writer: Writer, sector: Int, bytes: [u8]) fails Error {
   @check_write(writer, sector, bytes)
   edit state = @writers[Int(writer)]
-  state.bytes.copy_from(bytes)
+  state.bytes.clear()
+  state.bytes.extend(bytes)
   state.sector = sector
   state.copied = 0
   state.stage = :copy_bytes

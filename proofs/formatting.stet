@@ -65,7 +65,7 @@ spec fn is_new_device(device: Device<FlatModel>) -> Bool {
       state.stage == :idle
         and state.sector == 0
         and state.outgoing == 0
-        and state.bytes.size == geometry.sector_size
+        and state.bytes.is_empty()
         and state.spare == geometry.sectors + w
     }
 }
@@ -185,10 +185,7 @@ fn opening_a_flat_device(start: FlatModel, layout: Layout) -> Device<FlatModel> 
 
   memory.fence()
 
-  writers = logs.map(log => {
-    WriterState { spare: log.spare, bytes: List.filled(loaded.geometry.sector_size, u8(0)) }
-  })
-
+  writers = logs.map(log => WriterState { spare: log.spare })
   Device { memory, layout: loaded, writers }
 }
 

@@ -148,7 +148,7 @@ spec fn is_recovered_from(device: Modeled, start: Model) -> Bool {
       state.stage == :idle
         and state.sector == 0
         and state.outgoing == 0
-        and state.bytes.size == start.layout.geometry.sector_size
+        and state.bytes.is_empty()
         and state.spare == start.logs[w].spare.value
         and memory.map[Int(start.logs[w].sector.value)].value != state.spare
     }
@@ -198,10 +198,7 @@ pub fn recover_on_the_model(start: Model) -> Modeled {
   prove every s in 0..memory.map.size { memory.map[s].is_saved or memory.map[s].is_flushed }
   memory.fence()
 
-  writers = logs.map(log => {
-    WriterState { spare: log.spare, bytes: List.filled(layout.geometry.sector_size, u8(0)) }
-  })
-
+  writers = logs.map(log => WriterState { spare: log.spare })
   Device { memory, layout, writers }
 }
 

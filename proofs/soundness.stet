@@ -49,8 +49,7 @@ spec fn is_in_range(device: Modeled) -> Bool {
       state.sector < memory.map.size
         and state.spare < memory.blocks.size
         and state.outgoing < memory.blocks.size
-        and state.bytes.size == size
-        and (state.stage != :copy_bytes or state.copied < size)
+        and (state.stage != :copy_bytes or (state.bytes.size == size and state.copied < size))
     })
     and every r in 0..device.readers.size {
       state = device.readers[r]
