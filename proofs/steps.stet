@@ -102,7 +102,14 @@ pub fn a_writers_step(edit device: Modeled, writer: Size, max_bytes: StepSize) -
     device.writers[writer].copied == min(before.copied + max_bytes, before.bytes.size)
   }
 
-  device.step_writer(Writer(writer), max_bytes)
+  progress = device.step_writer(Writer(writer), max_bytes)
+  prove is_in_range(device)
+  prove owns_blocks_once(device)
+  prove swaps_are_apart(device)
+  prove logs_are_right(device)
+  prove needed_things_are_saved(device)
+  prove copies_are_faithful(device)
+  progress
 }
 
 spec fn can_write_at_once(device: Modeled, writer: Int, sector: Int, bytes: [u8]) -> Bool {
