@@ -10,7 +10,7 @@ import ./layout { Geometry, Layout, header_size, log_incoming_at, log_sector_at,
 import ./layout { is_formatted, line_size, log_size, magic, magic_at }
 import ./memory { Memory, word_size }
 import ./proofs/flat_model { FlatModel }
-import ./proofs/model { LogWords, Model, Word }
+import ./proofs/model { LogWords, Model, Word, could_leave }
 
 // A format saves this much at a time, so that a simulated memory has few changes to remember.
 const page_size = 4096

@@ -1,28 +1,5 @@
 part of device
 
-// Whether a power cut could turn one memory into the other. This is assumed, like the model.
-spec fn could_leave(before: Model, after: Model) -> Bool {
-  before.has_shape()
-    and after.has_shape()
-    and identical(before.layout, after.layout)
-    and (every w in 0..before.logs.size {
-      could_leave_word(before.logs[w].sector, after.logs[w].sector)
-        and could_leave_word(before.logs[w].incoming, after.logs[w].incoming)
-        and could_leave_word(before.logs[w].spare, after.logs[w].spare)
-    })
-    and (every s in 0..before.map.size { could_leave_word(before.map[s], after.map[s]) })
-    and every b in 0..before.blocks.size {
-      after.blocks[b].is_saved
-        and (not before.blocks[b].is_saved or after.blocks[b].bytes == before.blocks[b].bytes)
-    }
-}
-
-spec fn could_leave_word(before: Word, after: Word) -> Bool {
-  after.is_saved
-    and (after.value == before.value
-      or (not before.is_saved and (before.fallback is none or before.fallback == after.value)))
-}
-
 // What a sector may hold after a device has stopped. It's entirely as it was, or entirely what a
 // writer had committed to it, and has to be that if the commit was saved.
 spec fn may_hold(device: Modeled, sector: Int, bytes: [u8]) -> Bool {

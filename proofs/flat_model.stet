@@ -10,7 +10,7 @@ pub data FlatWord { value: u64, earlier: List<u64> = [], is_flushed: Bool = fals
 pub data FlatModel { words: List<FlatWord>, history: ProofOnly<List<Operation>> = proof_only([]) }
 
 // Whether a power cut could turn this memory into another.
-pub spec fn FlatModel.could_become(self, after: FlatModel) -> Bool {
+pub fn FlatModel.could_become(self, after: FlatModel) -> Bool {
   after.words.size == @words.size and every i, word in after.words {
     word.earlier.is_empty() and (word.value == @words[i].value or @words[i].earlier.has(word.value))
   }

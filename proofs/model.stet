@@ -23,12 +23,35 @@ pub data Model {
   history: ProofOnly<List<Operation>> = proof_only([]),
 }
 
-pub spec fn Model.has_shape(self) -> Bool {
+pub fn Model.has_shape(self) -> Bool {
   geometry = @layout.geometry
   @logs.size == geometry.writers
     and @map.size == geometry.sectors
     and @blocks.size == geometry.sectors + geometry.writers
-    and every block in @blocks { block.bytes.size == geometry.sector_size }
+    and every _, block in @blocks { block.bytes.size == geometry.sector_size }
+}
+
+// Whether a power cut could turn one memory into the other.
+pub fn could_leave(before: Model, after: Model) -> Bool {
+  before.has_shape()
+    and after.has_shape()
+    and before.layout == after.layout
+    and (every w in 0..before.logs.size {
+      could_leave_word(before.logs[w].sector, after.logs[w].sector)
+        and could_leave_word(before.logs[w].incoming, after.logs[w].incoming)
+        and could_leave_word(before.logs[w].spare, after.logs[w].spare)
+    })
+    and (every s in 0..before.map.size { could_leave_word(before.map[s], after.map[s]) })
+    and every b in 0..before.blocks.size {
+      after.blocks[b].is_saved
+        and (not before.blocks[b].is_saved or after.blocks[b].bytes == before.blocks[b].bytes)
+    }
+}
+
+fn could_leave_word(before: Word, after: Word) -> Bool {
+  after.is_saved
+    and (after.value == before.value
+      or (not before.is_saved and (before.fallback is none or before.fallback == after.value)))
 }
 
 pub Model is Memory {

@@ -13,7 +13,31 @@ fn check_word(word: Word, at: Int, memory: SimulatedMemory, cut: SimulatedMemory
   expect cut.load(at) == word.value or (not word.is_saved and word.fallback == cut.load(at))
 }
 
+// The model of a simulated memory that has nothing left at risk.
+fn model_of(memory: SimulatedMemory, layout: Layout) -> Model {
+  var model = Model.formatted(layout)
+  for writer in 0..model.logs.size {
+    model.logs[writer].sector.value = memory.load(log_sector_at(writer))
+    model.logs[writer].incoming.value = memory.load(log_incoming_at(writer))
+    model.logs[writer].spare.value = memory.load(log_spare_at(writer))
+  }
+
+  for sector in 0..model.map.size {
+    model.map[sector].value = memory.load(layout.entry_at(sector))
+  }
+
+  for block in 0..model.blocks.size {
+    memory.read(layout.block_at(block), edit model.blocks[block].bytes)
+  }
+
+  model
+}
+
 fn check_model(model: Model, memory: SimulatedMemory, cut: SimulatedMemory) {
+  // The proofs cover only the cuts that this allows.
+  left = model_of(cut, model.layout)
+  expect could_leave(model, left)
+
   for at in [0, 8, 16, 24] { expect model.load(at) == cut.load(at) }
   for writer, log in model.logs {
     check_word(log.sector, log_sector_at(writer), memory, cut)
@@ -111,6 +135,8 @@ test "after any operations, the flat model allows every simulated cut" (seed: u6
     operation.apply(edit memory)
     var cut = copy memory
     cut.cut_power(rng.next())
+    left = FlatModel { words: List.filled_by(8, i => FlatWord { value: cut.load(8 * i) }) }
+    expect model.could_become(left)
     for i, word in model.words {
       expect model.load(8 * i) == memory.load(8 * i)
       expect cut.load(8 * i) == word.value or word.earlier.has(cut.load(8 * i))
