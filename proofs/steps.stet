@@ -164,6 +164,7 @@ spec fn changes_only_reader(before: Modeled, after: Modeled, reader: Int) -> Boo
 
 pub fn adding_a_reader(edit device: Modeled) -> Reader {
   proved require is_sound(device)
+  claim never panics
   claim is_sound(device), changes_only_reader(old device, device, Int(result))
   claim Int(result) == old device.readers.size, device.readers.size == Int(result) + 1
   claim device.readers[Int(result)].stage == :idle, work_left(device) == work_left(old device)
