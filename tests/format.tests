@@ -20,6 +20,11 @@ test "a new device is all zeros, whatever the memory held, and outlasts a power 
   }
 }
 
+test "a format leaves the memory beyond its device alone" {
+  memory = Device.format(full_of_junk(8192), small).into_memory()
+  for at in small.memory_size()..8192 by 8 { expect memory.load(at) == 0xdead_beef_dead_beef }
+}
+
 test "a power cut during a format never leaves half a device" (seed: u64) {
   earlier = Geometry { sector_size: 16, sectors: 4, writers: 1 }
   var used = formatted(earlier).into_memory()

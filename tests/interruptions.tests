@@ -1,6 +1,7 @@
 // Stops a call after each of its operations, both by a power cut and with the power still on.
 
-import untearable { Device, Memory, SimulatedMemory, Writer, is_formatted }
+import random
+import untearable { Device, Geometry, Memory, SimulatedMemory, Writer, is_formatted }
 import ./helpers { after_each_cut, all, all_contents, formatted, owns_each_block_once, small }
 
 const ann = Writer(0)
@@ -60,6 +61,36 @@ test "a format that's stopped leaves no device, or one that lasts" {
 
   // If the program died between storing the magic and saving it, recovery has to save it.
   expect devices.any(memory => memory.changes_at_risk() > 0)
+}
+
+test "formats that are stopped one after another never mix two devices" (seed: u64) {
+  var rng = random.new(seed), memory = SimulatedMemory(1024)
+  var allowed = List<(Geometry, List<List<u8>>)>()
+  for _ in 0..12 {
+    geometry = Geometry {
+      sector_size: 8 * rng.between(1, 4),
+      sectors: rng.between(1, 10),
+      writers: rng.between(1, 3),
+    }
+
+    formatting = Device.format(Recorder { now: memory }, geometry)
+    if formatting.memory.earlier.get(rng.below(50)) is some(stopped) {
+      memory = stopped
+    } else {
+      memory = formatting.memory.now
+      allowed.clear()
+    }
+
+    allowed.push((geometry, all_contents(formatted(geometry))))
+    if rng.below(2) == 0 { memory.cut_power(rng.next()) }
+    if not is_formatted(memory) or rng.below(2) == 0 { continue }
+
+    var device = Device.recover(memory)
+    expect allowed.has((device.geometry(), all_contents(device))) and owns_each_block_once(device)
+    device.write(ann, 0, rng.bytes(device.geometry().sector_size))
+    allowed = [(device.geometry(), all_contents(device))]
+    memory = device.into_memory()
+  }
 }
 
 test "a write that's stopped leaves the old sector or the new one, and that lasts" {
