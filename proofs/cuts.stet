@@ -89,6 +89,7 @@ pub proof fn another_cut_is_safe(device: Modeled, memory: Model, cut: Model) {
   require is_safe(memory, device), could_leave(memory, cut)
   claim is_safe(cut, device)
 
+  // Two cuts can leave nothing that one couldn't.
   prove every next: Model {
     if could_leave(cut, next) { could_leave(memory, next) }
   }
