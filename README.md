@@ -30,14 +30,16 @@ demo/main.stet cuts the power at each step of a payment, and shows a slow reader
 ## Calls
 | Call | What it does |
 |-|-|
-| `Device.format(memory, geometry)` | Erases the memory, and makes a device of zeros. |
-| `Device.recover(memory)` | Opens a device, however it was left. `is_formatted(memory)` says whether there is one. |
+| `Device.format(memory, geometry)` | Makes a device of zeros, in place of any earlier one. It doesn't wipe the bytes that the new device has no use for. |
+| `Device.recover(memory)` | Opens a device, however it was left. `is_formatted(memory)` says whether there is one, going by the first word alone. |
 | `write(writer, sector, bytes)`, `read(sector, edit bytes)` | Write or read a sector in one call. |
 | `begin_write(writer, sector, bytes)`, `step_writer(writer)` | Write in steps. Each says `working`, `waiting` or `done`, and the write is safe at `done`. |
 | `add_reader()`, `begin_read(reader, sector)`, `step_reader(reader)`, `bytes_read(reader)`, `cancel_read(reader)` | Read in steps. You get the sector as it was at `begin_read`. |
 | `block_of(sector)`, `spare_of(writer)`, `geometry()`, `into_memory()` | Look at the table, or take the memory back. |
 
 You choose who steps next, and a step copies at most `max_bytes`, which is 64 by default. Readers never wait. A writer waits while a reader is still copying its spare, or while another writer is swapping the same sector. `write` fails with `would_wait` instead.
+
+A recovery forgets all the writes and reads that were under way. A writer with nothing to do says `done`, so don't step one afterward to learn whether its write survived: read the sector. Drop your old `Reader`s too, since their numbers are given out again. Otherwise reuse a reader, because none is ever removed.
 
 `SimulatedMemory` keeps or loses each unsaved word by itself. `cut_power(seed)` chooses at random, `cut_power_keeping` lets you choose, and `lose_power_after(n)` cuts in the middle of a call. For other memory, implement the seven operations of `Memory`, in memory.stet.
 
@@ -61,12 +63,14 @@ The proofs run the real code on a model of the memory, for any geometry, any num
 | A writer's step says `waiting` for just those last two reasons, and then changes nothing. A reader never waits. | steps, progress |
 | Until everyone has finished, someone can move, and each move leaves less to do. So they all finish if they keep stepping, once no more writes or reads are begun. | steps, progress |
 | A block doesn't change while a reader is copying it. The reader gets its whole sector as it was when it began, and canceling lets the block go. | steps |
+| `read` gives the sector as it is now. | steps |
+| A call that names a writer, reader or sector that doesn't exist is refused, and changes nothing. | refusals, owners |
 | After recovery, and after each step, `block_of` and `spare_of` between them name every block exactly once. | owners |
 | Recovery loads and flushes nothing but the header, the logs and the map entries that the logs name, and touches no block. It makes at most one store for each writer, and only to flip such an entry. | recovering |
 | `format` accepts exactly the geometries that are valid and fit. Whatever the memory held, it leaves a saved device of zeros, which is where the other proofs start. A cut during it leaves what was there, the new device, or a memory that isn't formatted. | formatting |
 
 ### Where the proofs stop
-- They assume two models of the memory, and what a cut can leave in each: flat_model.stet for `format`, and model.stet with `could_leave` in cuts.stet for the rest. They say nothing about your own `Memory`, or about one that's damaged.
+- They assume two models of the memory, and what a cut can leave in each: flat_model.stet for `format`, and model.stet for the rest. They say nothing about your own `Memory`, or about one that's damaged.
 - Each claim is about one call or one stop. They chain, since each leaves what the next requires: `is_sound` of a running device, and `is_safe` of a stopped one's memory.
 - `write`, `recover` and `format` are generic, so their loops can't have invariants about a model. Each has a copy that does, such as `write_on_the_model`, and is proved to give the same result by the same stores, writes, flushes and fences. If you change one, change its copy too, or that proof fails.
 - Writers don't queue. One can be held up for as long as others keep beginning writes to its sector, and you step it only while they're swapping.
@@ -74,8 +78,9 @@ The proofs run the real code on a model of the memory, for any geometry, any num
 ## What's only tested
 - `SimulatedMemory`, and that both models allow whatever it does.
 - A crash in the middle of `format` with the power still on, and opening a device whose format was cut off after its last store.
-- The refusals of damaged headers, logs and map entries, and of a writer, reader or sector that doesn't exist, which are checked at run time. The latter are proved only for `block_of` and `spare_of`.
-- Which error most refusals give.
+- The refusals of damaged headers, logs and map entries, and that a damaged entry stops no other sector. There are no checksums, so damage that leaves a number in range usually goes unnoticed, and can give or overwrite the wrong sector.
+- That recovery's own time and memory don't grow with the number of sectors or their size.
+- Which error a refusal gives, unless it's for a writer, reader or sector that doesn't exist.
 
 The tests also try every order of steps, with every outcome of a cut after each one, for two or three writers and a reader.
 
@@ -87,4 +92,4 @@ bench/main.stet times random sectors of a 1 GiB device with four writers. It use
 | 512 bytes | 0.1 µs | 0.35 µs | 0.3 µs | under 10 µs |
 | 4,096 bytes | 0.55 µs | 0.8 µs | 1 µs | under 10 µs |
 
-A write looks at each writer and reader, so with 1,024 writers the smaller one takes about 1.4 µs. On `SimulatedMemory` the larger takes about 2.5 µs.
+A write looks at each writer and reader, so with 1,024 writers the smaller one takes about 1.4 µs. On `SimulatedMemory` the larger takes about 2.5 µs. But a flush there looks at every unsaved word, so it takes about 50 µs with 64 writers partway through their steps, and 1 ms with 1,024.

@@ -19,7 +19,8 @@ const zeros = [u8(0); page_size]
 // Writers are numbered from 0.
 pub type Writer = distinct Int
 
-// Readers come from `add_reader`, and last only as long as their Device.
+// Readers come from `add_reader`, and last only as long as their Device. One that's kept past a
+// recovery may name someone else's reader.
 pub type Reader = distinct Int
 
 // What a step did. One that's `waiting` did nothing, since another has to move first.
@@ -35,8 +36,9 @@ pub type Device<M: Memory> {
   readers: List<ReaderState> = [],
 }
 
-// Erases the memory, and makes a device whose sectors are all zeros. A power cut during this leaves
-// what was there before, or the new device, or a memory that isn't formatted.
+// Makes a device whose sectors are all zeros, in place of any earlier one. It doesn't wipe the
+// bytes that the new device has no use for. A power cut during this leaves what was there before,
+// or the new device, or a memory that isn't formatted.
 pub fn Device.format(take memory: M, geometry: Geometry) -> Device<M> fails Error {
   layout = Layout(geometry)
   if layout.size > memory.size() { fail :too_small(layout.size) }

@@ -11,7 +11,8 @@ pub fn Device.read(self, sector: Int, edit into: [u8]) fails Error {
   @memory.read(@layout.block_at(@block_of(sector)), edit into)
 }
 
-// Makes a reader, which can read any number of sectors in steps, one after another.
+// Makes a reader, which can read any number of sectors in steps, one after another. Reuse it, since
+// it's never removed, and each write looks at every reader.
 pub fn Device.add_reader(edit self) -> Reader {
   @readers.push(ReaderState { bytes: List.filled(@layout.geometry.sector_size, u8(0)) })
   Reader(@readers.size - 1)

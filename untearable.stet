@@ -20,5 +20,6 @@ pub type Progress = device.Progress
 pub type Error = errors.Error
 
 // Whether a memory holds a device. Ask this to choose between `Device.recover` and `Device.format`,
-// since neither gives the memory back if it fails.
+// since neither gives the memory back if it fails. It's also false of a device whose first word is
+// damaged, so don't format a memory that ought to hold one.
 pub fn is_formatted<M: Memory>(memory: M) -> Bool { layout.is_formatted(memory) }
