@@ -7,7 +7,7 @@ part proofs/refusals, proofs/soundness, proofs/steps, proofs/whole_writes
 
 import ./errors { Error }
 import ./layout { Geometry, Layout, header_size, log_incoming_at, log_sector_at, log_spare_at }
-import ./layout { is_formatted, line_size, log_size, magic, magic_at }
+import ./layout { follower_mark, is_formatted, line_size, log_leader_at, log_size, magic, magic_at }
 import ./memory { Memory, word_size }
 import ./proofs/flat_model { FlatModel }
 import ./proofs/model { LogWords, Model, Word, could_leave }
@@ -84,9 +84,12 @@ pub fn Device.block_of(self, sector: Int) -> Size fails Error {
   load_below(@memory, @layout.entry_at(sector), @layout.geometry.blocks())
 }
 
-// Loads the number of a sector or a block, which mustn't be trusted to make an address.
+// Loads the number of a sector, a block or a writer, which mustn't be trusted to make an address.
 fn load_below<M: Memory>(memory: M, at: Int, limit: Int) -> Size fails Error {
-  word = memory.load(at)
+  check_below(memory.load(at), limit)
+}
+
+fn check_below(word: u64, limit: Int) -> Size fails Error {
   if word >= u64(limit) { fail :damaged }
   Size(word)
 }

@@ -1,7 +1,7 @@
 // Where everything is in the memory. Each field is one word, and each part starts a cache line.
 //
 //     header   magic, sector size, sectors, writers
-//     logs     a line for each writer: sector, incoming block, spare block
+//     logs     a line for each writer: sector, incoming block, spare block, leader
 //     map      a word for each sector, which is the number of its block
 //     blocks   one for each sector, and one more for each writer
 
@@ -10,7 +10,7 @@ import ./memory { Memory, word_size }
 
 pub const line_size = 64
 pub const header_size = 4 * word_size
-pub const log_size = 3 * word_size
+pub const log_size = 4 * word_size
 
 pub const magic_at = 0
 const sector_size_at = word_size
@@ -19,6 +19,12 @@ const writers_at = 3 * word_size
 
 // In memory this reads "UNTEAR01", where the digits are the format's version.
 pub const magic: u64 = 0x3130_5241_4554_4e55
+
+// A group's first writer is its leader, and the others are its followers. A follower's commit adds
+// this to its log's spare, to say that it only counts if the leader commits too. A log's leader
+// means nothing without it, since a format leaves that word as it finds it. The mark is a "G" above
+// any block's number, and has several bits so that one flipped bit can't make it.
+pub const follower_mark: u64 = 0x47 << 56
 
 // The shape of a device, which is fixed when it's formatted. A sector's size is in bytes, and has
 // to be a multiple of 8.
@@ -74,6 +80,7 @@ fn end_of(start: Size, count: Int, item_size: Int) -> Size fails Error {
 pub fn log_sector_at(writer: Int) -> Int { line_size + writer * line_size }
 pub fn log_incoming_at(writer: Int) -> Int { log_sector_at(writer) + word_size }
 pub fn log_spare_at(writer: Int) -> Int { log_sector_at(writer) + 2 * word_size }
+pub fn log_leader_at(writer: Int) -> Int { log_sector_at(writer) + 3 * word_size }
 
 pub fn Layout.entry_at(self, sector: Int) -> Int { @map_at + sector * word_size }
 pub fn Layout.block_at(self, block: Int) -> Int { @blocks_at + block * @geometry.sector_size }

@@ -205,7 +205,7 @@ fn finishing_no_swap(edit memory: FlatModel, layout: Layout, log: SwapLog) {
   claim never panics
   claim is_new_memory(memory, layout)
 
-  finish_swap(edit memory, layout, log)
+  _ = settle_swap(edit memory, layout, [log], 0)
 }
 
 proof fn a_layout_is_whole_words(layout: Layout) {

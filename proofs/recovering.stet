@@ -234,7 +234,7 @@ fn finishing_a_swap(edit memory: Model, log: SwapLog, start: Model, writer: Size
   }
 
   layout = memory.layout
-  finish_swap(edit memory, layout, log)
+  _ = settle_swap(edit memory, layout, loading_logs(start), writer)
 }
 
 proof fn a_recovered_device_is_sound(device: Modeled, start: Model) {

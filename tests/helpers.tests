@@ -5,6 +5,9 @@ pub type TestDevice = Device<SimulatedMemory>
 // A sector of two words is the smallest that can tear.
 pub const small = Geometry { sector_size: 16, sectors: 3, writers: 2 }
 
+// This has room for two groups of two.
+pub const four = Geometry { sector_size: 16, sectors: 4, writers: 4 }
+
 pub fn formatted(geometry: Geometry = small) -> TestDevice {
   Device.format(SimulatedMemory(geometry.memory_size()), geometry)
 }
@@ -21,6 +24,9 @@ pub fn all_contents(device: TestDevice) -> List<List<u8>> {
 
 // A small sector that's filled with one byte.
 pub fn all(byte: u8) -> List<u8> { List.filled(small.sector_size, byte) }
+
+// Small sectors that are each filled with one of these bytes.
+pub fn holding(bytes: [u8]) -> List<List<u8>> { bytes.map(byte => all(byte)) }
 
 pub fn save_word(edit memory: SimulatedMemory, at: Int, word: u64) {
   memory.store(at, word)
