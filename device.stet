@@ -1,7 +1,7 @@
 // A translation table from sectors to physical blocks. A write goes to its writer's spare block,
 // which is then swapped with the sector's block, so that the old one is the next spare.
 
-part reading, recovery, writing
+part groups, reading, recovery, writing
 part proofs/cuts, proofs/formatting, proofs/owners, proofs/progress, proofs/recovering
 part proofs/refusals, proofs/soundness, proofs/steps, proofs/whole_writes
 

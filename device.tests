@@ -69,3 +69,45 @@ test "whenever a map entry is damaged, every writer can still write the others" 
     expect found[..] == bytes
   }
 }
+
+fn sectors_of(device: Device<SimulatedMemory>, sectors: [Int]) -> List<List<u8>> {
+  sectors.map(sector => {
+    var bytes = List.filled(16, u8(0))
+    device.read(sector, edit bytes)
+    bytes
+  })
+}
+
+test "a group whose commit finds a damaged map entry is given up whole" (seed: u64) {
+  geometry = Geometry { sector_size: 16, sectors: 4, writers: 4 }
+  var device = Device.format(SimulatedMemory(geometry.memory_size()), geometry)
+  (zero, six) = (List.filled(16, u8(0)), List.filled(16, u8(6)))
+  device.begin_group([
+    Part { writer: Writer(0), sector: 0, bytes: [u8(70); 16] },
+    Part { writer: Writer(1), sector: 1, bytes: [u8(80); 16] },
+  ])
+
+  (damaged, steps_before) = (each(1, 0), each(0, 6))
+  for step in 0..=6 {
+    if step == steps_before { device.memory.store(device.layout.entry_at(damaged), 8) }
+    if step < 6 { expect device.step_writer(Writer(0)) == :working }
+  }
+
+  for number in [1, 0, 1, 0] { expect device.step_writer(Writer(number)) fails :damaged }
+  expect sectors_of(device, [1 - damaged]) == [zero]
+
+  // One writer's next write doesn't make the other forget.
+  var other = copy device
+  other.write(Writer(damaged), 2, six)
+  expect other.step_writer(Writer(1 - damaged)) fails :damaged
+
+  device.begin_group([
+    Part { writer: Writer(0), sector: 2, bytes: six },
+    Part { writer: Writer(1), sector: 3, bytes: six },
+  ])
+  while device.step_writer(Writer(1)) == :working {}
+
+  var memory = device.into_memory()
+  memory.cut_power(seed)
+  expect sectors_of(Device.recover(memory), [1 - damaged, 2, 3]) == [zero, six, six]
+}

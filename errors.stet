@@ -12,6 +12,9 @@ pub type Error =
   | busy
   | would_wait
   | not_read_yet
+  | empty_group
+  | repeated_writer
+  | repeated_sector
 
 Error is Shown {
   fn text(self) -> Text {
@@ -27,6 +30,9 @@ Error is Shown {
       :busy => "that writer or reader hasn't finished its last sector"
       :would_wait => "another writer or a reader has to take some steps first"
       :not_read_yet => "that reader doesn't have a whole sector"
+      :empty_group => "a group needs at least one part"
+      :repeated_writer => "two parts of the group have the same writer"
+      :repeated_sector => "two parts of the group have the same sector"
     }
   }
 }

@@ -16,6 +16,7 @@ pub type Geometry = layout.Geometry
 pub type Device<M: Memory> = device.Device<M>
 pub type Writer = device.Writer
 pub type Reader = device.Reader
+pub type Part = device.Part
 pub type Progress = device.Progress
 pub type Error = errors.Error
 

@@ -1,6 +1,7 @@
 part of device
 
-// What a writer does in its next step. Each step either stores or saves, and never both.
+// What a writer does in its next move. Each move either stores or saves, and never both. A single
+// write's step is one move, and a group's may move each of its writers.
 //
 // A write is committed by one word, when the log names the sector's old block as the spare. So the
 // new block and the rest of the log are saved before that word, and the map is changed after it.
@@ -22,6 +23,11 @@ type WriterState {
   bytes: List<u8> = [],  // This is empty until `begin_write`, so recovery needs no room for it.
   copied: Size = 0,
   outgoing: Size = 0,  // The sector's old block, from the commit on.
+
+  // While a group is under way, its first writer is the leader and the others are its followers.
+  leader: Size? = none,
+  followers: List<Size> = [],
+  ready: Size = 0,  // How many of the followers have saved their blocks and logs.
 }
 
 // Whether the writer has its sector to itself. Two writers that swapped one sector at the same time
@@ -34,7 +40,7 @@ fn WriterState.is_swapping(self) -> Bool { @stage is :save_commit | :flip | :sav
 pub fn Device.write(edit self, writer: Writer, sector: Int, bytes: [u8]) fails Error {
   @fill_spare(writer, sector, bytes)
   loop {
-    match @step_writer(writer) {
+    match @step_alone(Int(writer), line_size) {
       :working => {}
       :waiting => panic("nobody was in the way, and nobody else has moved")
       :done => return
@@ -64,14 +70,23 @@ pub fn Device.begin_write(edit self, writer: Writer, sector: Int, bytes: [u8]) f
   state.stage = :copy_bytes
 }
 
-// Takes a writer's next step. Once that says `done`, the write will outlast any power cut, and
-// further steps do nothing. If the commit finds the sector's map entry damaged, the write is given
-// up, and each step fails until the writer begins another.
+// Takes the next step of a writer, or of its whole group. Once that says `done`, the write will
+// outlast any power cut, and further steps do nothing. If the commit finds a sector's map entry
+// damaged, the write is given up, and each step fails until the writer begins another.
 pub fn Device.step_writer(edit self, writer: Writer, max_bytes: StepSize = line_size) -> Progress
     fails Error {
   number = @check_writer(writer)
-  if @must_wait(@writers[number]) { return :waiting }
+  leader = @writers[number].leader else number
+  if @writers[leader].followers.is_empty() { return @step_alone(number, max_bytes) }
+  @step_group(leader, max_bytes)
+}
 
+fn Device.step_alone(edit self, number: Size, max_bytes: StepSize) -> Progress fails Error {
+  if @must_wait(@writers[number]) { :waiting } else { @advance(number, max_bytes) }
+}
+
+// Moves one writer, which needn't wait.
+fn Device.advance(edit self, number: Size, max_bytes: StepSize) -> Progress fails Error {
   edit state = @writers[number]
   match state.stage {
     :idle => {}
@@ -83,6 +98,7 @@ pub fn Device.step_writer(edit self, writer: Writer, max_bytes: StepSize = line_
       if end == state.bytes.size { state.stage = :note_swap }
     }
     :note_swap => {
+      if state.leader is some(leader) { @memory.store(log_leader_at(number), u64(leader)) }
       @memory.store(log_sector_at(number), u64(state.sector))
       @memory.store(log_incoming_at(number), u64(state.spare))
       state.stage = :save_block
@@ -99,7 +115,8 @@ pub fn Device.step_writer(edit self, writer: Writer, max_bytes: StepSize = line_
         fail e
       }
 
-      @memory.store(log_spare_at(number), u64(state.outgoing))
+      mark = if state.leader is none { 0 } else { follower_mark }
+      @memory.store(log_spare_at(number), u64(state.outgoing) + mark)
       state.stage = :save_commit
     }
     :save_commit => {
@@ -113,6 +130,7 @@ pub fn Device.step_writer(edit self, writer: Writer, max_bytes: StepSize = line_
     :save_flip => {
       save(edit @memory, @layout.entry_at(state.sector), word_size)
       state.spare = state.outgoing
+      state.leader = none
       state.stage = :idle
     }
   }

@@ -1,4 +1,4 @@
-import untearable { Device, Geometry, Progress, SimulatedMemory, Writer }
+import untearable { Device, Geometry, Part, Progress, SimulatedMemory, Writer }
 
 pub type TestDevice = Device<SimulatedMemory>
 
@@ -7,6 +7,16 @@ pub const small = Geometry { sector_size: 16, sectors: 3, writers: 2 }
 
 // This has room for two groups of two.
 pub const four = Geometry { sector_size: 16, sectors: 4, writers: 4 }
+
+pub const seventy = [u8(70); 16]
+pub const eighty = [u8(80); 16]
+
+pub fn payment() -> List<Part> {
+  [
+    Part { writer: Writer(0), sector: 0, bytes: seventy },
+    Part { writer: Writer(1), sector: 1, bytes: eighty },
+  ]
+}
 
 pub fn formatted(geometry: Geometry = small) -> TestDevice {
   Device.format(SimulatedMemory(geometry.memory_size()), geometry)

@@ -1,0 +1,94 @@
+part of device
+
+// A group is several writers' writes, whose moves are put in an order that makes them one. The
+// followers commit first, but that only counts once their leader has. So the leader's one word
+// commits them all, and it's saved before any flip.
+
+// What a group writes to one sector. Each part needs a writer of its own, for that writer's spare.
+pub data Part { writer: Writer, sector: Int, bytes: [u8] }
+
+// Starts writing several sectors as one, which `step_writer` carries out for any of the group's
+// writers. The device keeps its own copy of the bytes.
+pub fn Device.begin_group(edit self, parts: [Part]) fails Error {
+  @check_group(parts)
+  for part in parts {
+    @begin_write(part.writer, part.sector, part.bytes)
+    @join(Int(parts[0].writer), Int(part.writer))
+  }
+}
+
+fn Device.check_group(self, parts: [Part]) fails Error {
+  if parts.is_empty() { fail :empty_group }
+  for at, part in parts {
+    @check_write(part.writer, part.sector, part.bytes)
+    if parts[..at].any(earlier => earlier.writer == part.writer) { fail :repeated_writer }
+    if parts[..at].any(earlier => earlier.sector == part.sector) { fail :repeated_sector }
+  }
+}
+
+fn Device.join(edit self, leader: Size, member: Size) {
+  if member == leader { return }
+  @writers[member].leader = leader
+  @writers[leader].followers.push(member)
+}
+
+fn Device.step_group(edit self, leader: Size, max_bytes: StepSize) -> Progress fails Error {
+  // Up to the commit, one writer moves at a time, and the leader goes last.
+  if @writers[leader].followers.get(@writers[leader].ready) is some(follower) {
+    progress = @step_alone(follower, max_bytes)
+    if @writers[follower].stage == :commit { @writers[leader].ready += 1 }
+    return progress
+  }
+
+  match @writers[leader].stage {
+    :idle | :failed | :copy_bytes | :note_swap | :save_block | :save_commit => {}
+    :commit => {
+      // It takes all of its sectors or none, so it holds nobody up while it waits.
+      if @any_member(leader, state => @must_wait(state)) { return :waiting }
+      if @any_member(leader, state => @is_damaged(state.sector)) {
+        @give_up(leader)
+        fail :damaged
+      }
+
+      @advance_followers(leader)  // They store their commits,
+      @advance_followers(leader)  // and save them.
+    }
+    :flip => @advance_followers(leader)
+    :save_flip => {
+      @advance_followers(leader)
+      @disband(leader)
+    }
+  }
+
+  @step_alone(leader, max_bytes)
+}
+
+fn Device.any_member(self, leader: Size, test: fn(WriterState) -> Bool) -> Bool {
+  test(@writers[leader]) or @writers[leader].followers.any(follower => test(@writers[follower]))
+}
+
+fn Device.is_damaged(self, sector: Int) -> Bool {
+  @memory.load(@layout.entry_at(sector)) >= u64(@layout.geometry.blocks())
+}
+
+fn Device.advance_followers(edit self, leader: Size) fails Error {
+  for at in 0..@writers[leader].followers.size {
+    _ = @advance(@writers[leader].followers[at], line_size)
+  }
+}
+
+// Nobody has committed yet, so there's nothing to undo in the memory.
+fn Device.give_up(edit self, leader: Size) {
+  for follower in copy @writers[leader].followers {
+    @writers[follower].stage = :failed
+    @writers[follower].leader = none
+  }
+
+  @writers[leader].stage = :failed
+  @disband(leader)
+}
+
+fn Device.disband(edit self, leader: Size) {
+  @writers[leader].followers.clear()
+  @writers[leader].ready = 0
+}

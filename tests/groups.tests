@@ -1,0 +1,125 @@
+import untearable { Device, Error, Part, Progress, Writer }
+import ./helpers { TestDevice, all, all_contents, formatted, four, holding, owns_each_block_once }
+import ./helpers { payment, run_writer, save_word, seventy }
+
+fn part(writer: Int, sector: Int, size: Size = 16) -> Part {
+  Part { writer: Writer(writer), sector, bytes: seventy[..size] }
+}
+
+test "a group's sectors change in one step, and its writers are busy until it's done" {
+  var device = formatted(four), seen = List<List<List<u8>>>()
+  device.write(Writer(2), 0, all(100))
+  device.write(Writer(3), 1, all(50))
+  device.begin_group(payment())
+  stepped = Writer(each(0, 1))
+  loop {
+    for writer in 0..2 { expect device.write(Writer(writer), 3, all(5)) fails :busy }
+    progress = device.step_writer(stepped, max_bytes: 8)
+    seen.push(all_contents(device))
+    expect owns_each_block_once(device)
+    if progress != :working { break }
+  }
+
+  seen.dedup()
+  expect seen == [holding([100, 50, 0, 0]), holding([70, 80, 0, 0])]
+  expect device.memory.changes_at_risk() == 0
+  for writer in 0..2 {
+    expect device.step_writer(Writer(writer)) == :done
+    device.write(Writer(writer), 2 + writer, all(5))
+  }
+
+  expect all_contents(device) == holding([70, 80, 5, 5])
+}
+
+test "a group's step copies no more than it's allowed, from the device's own copy" {
+  var device = formatted(four), bytes = all(1), spares = [u8(0); 64], copied = 0
+  device.begin_group(List.filled_by(4, n => Part { writer: Writer(n), sector: 3 - n, bytes }))
+  bytes = all(2)
+
+  max_bytes = each(1, 3, 8, 16, 17, Int.max_value())
+  while device.step_writer(Writer(copied % 4), max_bytes) == :working {
+    device.memory.read(448, edit spares)  // These are blocks 4 to 7.
+    expect spares.count(byte => byte == 1) - copied <= max_bytes
+    copied = spares.count(byte => byte == 1)
+  }
+
+  expect copied == 64 and all_contents(device) == holding([1, 1, 1, 1]) and bytes == all(2)
+}
+
+test "a group of one part is a single write" {
+  var grouped = formatted(four), single = formatted(four)
+  grouped.begin_group([part(2, 1)])
+  single.begin_write(Writer(2), 1, seventy)
+  for _ in 0..7 {
+    expect grouped.step_writer(Writer(2)) == single.step_writer(Writer(2)) and grouped == single
+  }
+
+  expect all_contents(grouped) == holding([0, 70, 0, 0])
+}
+
+test "a group that waits for a reader holds nobody up, and wins a sector by committing last" {
+  var device = formatted(four)
+  reader = device.add_reader()
+  device.begin_read(reader, 2)
+  device.write(Writer(each(1, 0)), 2, all(3))
+
+  device.begin_group(payment())
+  expect run_writer(edit device, Writer(0)) == :waiting
+  expect all_contents(device) == holding([0, 0, 3, 0])
+  before = copy device
+  expect device.step_writer(Writer(1)) == :waiting and device == before
+
+  device.write(Writer(2), 0, all(4))
+  expect device.step_reader(reader) == :done and device.bytes_read(reader) == all(0)
+  expect run_writer(edit device, Writer(0)) == :done
+  expect all_contents(device) == holding([70, 80, 3, 0])
+}
+
+test "a group that waits for one sector's swap leaves its other sector free" {
+  swapped = each(0, 1)
+  var device = formatted(four)
+  device.begin_write(Writer(2), swapped, all(3))
+  for _ in 0..each(4..=6) { _ = device.step_writer(Writer(2)) }
+
+  device.begin_group(payment())
+  expect run_writer(edit device, Writer(0)) == :waiting
+  before = copy device
+  expect device.step_writer(Writer(1)) == :waiting and device == before
+
+  device.write(Writer(3), 1 - swapped, all(4))
+  expect run_writer(edit device, Writer(2)) == :done and run_writer(edit device, Writer(1)) == :done
+  expect all_contents(device) == holding([70, 80, 0, 0]) and owns_each_block_once(device)
+}
+
+fn expect_refusal(edit device: TestDevice, parts: [Part], error: Error) {
+  before = copy device
+  var refusal: Error? = none
+  device.begin_group(parts) catch e { refusal = e }
+  expect refusal == error and device == before
+}
+
+test "a faulty group is refused, and changes nothing" {
+  var device = formatted(four)
+  expect_refusal(edit device, [], :empty_group)
+  expect_refusal(edit device, [part(0, 0), part(0, 1)], :repeated_writer)
+  expect_refusal(edit device, [part(0, 0), part(0, 0)], :repeated_writer)
+  expect_refusal(edit device, [part(0, 0), part(1, 0)], :repeated_sector)
+  expect_refusal(edit device, [part(0, 0), part(0, 4)], :no_such_sector)
+  expect_refusal(edit device, [part(0, 0), part(1, 1, size: 15)], :wrong_size)
+  expect_refusal(edit device, [part(0, 0), part(each(-1, 4), 0)], :no_such_writer)
+
+  expect all_contents(device) == holding([0, 0, 0, 0])
+  device.begin_write(Writer(0), 0, all(1))
+}
+
+test "the first fault of the first faulty part is the one that's reported" {
+  var memory = formatted(four).into_memory()
+  save_word(edit memory, 344, 8)  // This is sector 3's entry.
+  var device = Device.recover(memory)
+  device.begin_write(Writer(3), 2, all(1))
+
+  expect_refusal(edit device, [part(0, 0), part(3, 0)], :busy)
+  expect_refusal(edit device, [part(0, 0), part(0, 3)], :damaged)
+  expect_refusal(edit device, [part(0, 0), part(1, 0), part(0, 4)], :repeated_sector)
+  expect_refusal(edit device, [part(0, 0), part(1, 1), part(0, 1), part(4, 2)], :repeated_writer)
+}
