@@ -7,6 +7,29 @@ part of device
 // What a group writes to one sector. Each part needs a writer of its own, for that writer's spare.
 pub data Part { writer: Writer, sector: Int, bytes: [u8] }
 
+// Writes several sectors as one, in one call. When it returns, the group will outlast any power
+// cut. It can only fail with `would_wait` if someone else is partway through their steps.
+pub fn Device.write_group(edit self, parts: [Part]) fails Error {
+  @fill_spares(parts)
+  loop {
+    match @step_writer(parts[0].writer) {
+      :working => {}
+      :waiting => panic("nobody was in the way, and nobody else has moved")
+      :done => return
+    }
+  }
+}
+
+// Begins a group that won't have to wait, and copies all of its bytes.
+fn Device.fill_spares(edit self, parts: [Part]) fails Error {
+  @check_group(parts)
+  if parts.any(part => @would_wait(part.writer, part.sector)) { fail :would_wait }
+  for part in parts {
+    @fill_spare(part.writer, part.sector, part.bytes)
+    @join(Int(parts[0].writer), Int(part.writer))
+  }
+}
+
 // Starts writing several sectors as one, which `step_writer` carries out for any of the group's
 // writers. The device keeps its own copy of the bytes.
 pub fn Device.begin_group(edit self, parts: [Part]) fails Error {

@@ -51,7 +51,7 @@ pub fn Device.write(edit self, writer: Writer, sector: Int, bytes: [u8]) fails E
 // Begins a write that won't have to wait, and copies all of its bytes.
 fn Device.fill_spare(edit self, writer: Writer, sector: Int, bytes: [u8]) fails Error {
   @check_write(writer, sector, bytes)
-  if @is_being_read(@writers[Int(writer)].spare) or @is_being_swapped(sector) { fail :would_wait }
+  if @would_wait(writer, sector) { fail :would_wait }
 
   edit state = @writers[Int(writer)]
   @memory.write(@layout.block_at(state.spare), bytes)
@@ -151,6 +151,10 @@ fn Device.must_wait(self, state: WriterState) -> Bool {
     :commit => @is_being_swapped(state.sector)
     else => false
   }
+}
+
+fn Device.would_wait(self, writer: Writer, sector: Int) -> Bool {
+  @is_being_read(@writers[Int(writer)].spare) or @is_being_swapped(sector)
 }
 
 fn Device.is_being_swapped(self, sector: Int) -> Bool {

@@ -1,9 +1,27 @@
 import untearable { Device, Error, Part, Progress, Writer }
 import ./helpers { TestDevice, all, all_contents, formatted, four, holding, owns_each_block_once }
-import ./helpers { payment, run_writer, save_word, seventy }
+import ./helpers { after_each_cut, payment, run_writer, save_word, seventy }
 
 fn part(writer: Int, sector: Int, size: Size = 16) -> Part {
   Part { writer: Writer(writer), sector, bytes: seventy[..size] }
+}
+
+test "a group that's written in one call outlasts any cut, and later writes win over it" {
+  var device = formatted(four)
+  device.write_group(payment())
+  expect all_contents(device) == holding([70, 80, 0, 0]) and device.memory.changes_at_risk() == 0
+  for memory in after_each_cut(device.memory) {
+    recovered = Device.recover(memory)
+    expect all_contents(recovered) == holding([70, 80, 0, 0])
+    expect recovered.block_of(0) == 4 and recovered.block_of(1) == 5
+    expect List.filled_by(4, n => Int(recovered.spare_of(Writer(n)))) == [0, 1, 6, 7]
+  }
+
+  device.write(Writer(2), 1, all(9))
+  device.write(Writer(0), 3, all(5))
+  for memory in after_each_cut(device.memory) {
+    expect all_contents(Device.recover(memory)) == holding([70, 9, 0, 5])
+  }
 }
 
 test "a group's sectors change in one step, and its writers are busy until it's done" {
@@ -57,11 +75,20 @@ test "a group of one part is a single write" {
   expect all_contents(grouped) == holding([0, 70, 0, 0])
 }
 
+// The payment in one call would have to wait, but a fault in a later part is reported first.
+fn expect_to_wait(edit device: TestDevice) {
+  before = copy device
+  expect device.write_group(payment()) fails :would_wait
+  expect device.write_group([part(0, 0), part(1, 1), part(3, 1)]) fails :repeated_sector
+  expect device == before
+}
+
 test "a group that waits for a reader holds nobody up, and wins a sector by committing last" {
   var device = formatted(four)
   reader = device.add_reader()
   device.begin_read(reader, 2)
   device.write(Writer(each(1, 0)), 2, all(3))
+  expect_to_wait(edit device)
 
   device.begin_group(payment())
   expect run_writer(edit device, Writer(0)) == :waiting
@@ -80,6 +107,7 @@ test "a group that waits for one sector's swap leaves its other sector free" {
   var device = formatted(four)
   device.begin_write(Writer(2), swapped, all(3))
   for _ in 0..each(4..=6) { _ = device.step_writer(Writer(2)) }
+  expect_to_wait(edit device)
 
   device.begin_group(payment())
   expect run_writer(edit device, Writer(0)) == :waiting
@@ -93,9 +121,10 @@ test "a group that waits for one sector's swap leaves its other sector free" {
 
 fn expect_refusal(edit device: TestDevice, parts: [Part], error: Error) {
   before = copy device
-  var refusal: Error? = none
-  device.begin_group(parts) catch e { refusal = e }
-  expect refusal == error and device == before
+  var refusals = List<Error>()
+  device.begin_group(parts) catch e { refusals.push(e) }
+  device.write_group(parts) catch e { refusals.push(e) }
+  expect refusals == [error, error] and device == before
 }
 
 test "a faulty group is refused, and changes nothing" {
