@@ -3,12 +3,13 @@
 import random
 import untearable { Device, Geometry, Memory, SimulatedMemory, Writer, is_formatted }
 import ./helpers { after_each_cut, all, all_contents, formatted, owns_each_block_once, small }
+import ./helpers { four, holding, payment, save_word }
 
 const ann = Writer(0)
 const bo = Writer(1)
 
 // Keeps a copy of the memory from before each operation.
-type Recorder { now: SimulatedMemory, earlier: List<SimulatedMemory> = [] }
+type Recorder { now: SimulatedMemory, earlier: List<SimulatedMemory> = [], fences: Int = 0 }
 
 Recorder is Memory {
   fn size(self) -> Size { @now.size() }
@@ -33,6 +34,7 @@ Recorder is Memory {
   fn fence(edit self) {
     @earlier.push(@now)
     @now.fence()
+    @fences += 1
   }
 }
 
@@ -120,4 +122,97 @@ test "a recovery that's stopped doesn't tear the writes of two writers who crash
         or (sectors[sector] == all(1) and taken >= 4)
     }
   }
+}
+
+test "a single write takes three fences, and a group takes three for each part" {
+  var device = Device.recover(Recorder { now: formatted(four).into_memory() })
+  at_first = device.memory.fences
+  device.write_group(payment())
+  expect device.memory.fences == at_first + 6
+  device.write(bo, 0, all(1))
+  expect device.memory.fences == at_first + 9
+}
+
+// Makes the payment on a device whose first two sectors hold 100 and 50, and whose third holds
+// `third`. It's stopped after each operation, and so is each recovery from that.
+fn stop_the_payment(take start: SimulatedMemory, third: u8, in_one_call: Bool) {
+  (unpaid, paid) = (holding([100, 50, third, 0]), holding([70, 80, third, 0]))
+  var device = Device.recover(Recorder { now: start })
+
+  // Once the payment has been read, no stop from then on may lose it.
+  var shown_at = Int.max_value()
+  if in_one_call {
+    device.write_group(payment())
+    shown_at = device.memory.earlier.size
+  } else {
+    device.begin_group(payment())
+    var bytes = all(0)
+    while device.step_writer(bo, max_bytes: 8) != :done {
+      device.read(0, edit bytes)
+      if bytes == all(70) { shown_at = min(shown_at, device.memory.earlier.size) }
+    }
+  }
+
+  var outcomes = Set<List<List<u8>>>()
+  for operations, crash in device.memory.earlier + [device.memory.now] {
+    for stop in after_each_stop(Recorder { now: crash }) {
+      for again in after_each_stop(Device.recover(Recorder { now: stop }).memory) {
+        sectors = lasting_contents(again)
+        expect sectors == paid or (sectors == unpaid and operations < shown_at)
+        expect_next_write_to_leave(sectors, again)
+        outcomes.add(sectors)
+      }
+    }
+  }
+
+  expect outcomes.size == 2 and shown_at <= device.memory.earlier.size
+}
+
+// Neither writer's next write revives a payment that was dropped, or undoes one that was finished.
+fn expect_next_write_to_leave(sectors: [List<u8>], memory: SimulatedMemory) {
+  for writer in [ann, bo] {
+    var device = Device.recover(memory)
+    device.write(writer, 3, all(5))
+    for cut in after_each_cut(device.memory) {
+      expect lasting_contents(cut) == sectors[..3] + [all(5)]
+    }
+  }
+}
+
+fn with_balances(take memory: SimulatedMemory) -> SimulatedMemory {
+  var device = Device.recover(memory)
+  device.write(Writer(2), 0, all(100))
+  device.write(Writer(3), 1, all(50))
+  device.into_memory()
+}
+
+test "a group that's stopped is whole or absent, even if its recovery is stopped" {
+  stop_the_payment(with_balances(formatted(four).into_memory()), 0, in_one_call: each(false, true))
+}
+
+// The version before groups formatted a memory of 255s. It lost power once the commit of writer 1's
+// write of 7 to sector 2 was saved, before its flip. These are the words that it left.
+fn left_by_the_version_before_groups() -> SimulatedMemory {
+  unused = u64.max_value()
+  sevens: u64 = 0x0707_0707_0707_0707
+  lines: List<[u64; 8]> = [
+    [0x3130_5241_4554_4e55, 16, 4, 4, unused, unused, unused, unused],
+    [0, 4, 4, unused, unused, unused, unused, unused],
+    [2, 5, 2, unused, unused, unused, unused, unused],
+    [0, 6, 6, unused, unused, unused, unused, unused],
+    [0, 7, 7, unused, unused, unused, unused, unused],
+    [0, 1, 2, 3, unused, unused, unused, unused],
+    [0, 0, 0, 0, 0, 0, 0, 0],
+    [0, 0, sevens, sevens, 0, 0, 0, 0],
+  ]
+
+  var memory = SimulatedMemory(512)
+  for at in 0..512 by 8 { save_word(edit memory, at, lines[at / 64][at % 64 / 8]) }
+  memory
+}
+
+test "a device from before groups opens, and takes them" {
+  memory = left_by_the_version_before_groups()
+  expect lasting_contents(memory) == holding([0, 0, 7, 0])
+  stop_the_payment(with_balances(memory), 7, in_one_call: each(false, true))
 }
