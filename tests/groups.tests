@@ -1,4 +1,5 @@
-import untearable { Device, Error, Part, Progress, Writer }
+import random
+import untearable { Device, Error, Part, Writer }
 import ./helpers { TestDevice, all, all_contents, formatted, four, holding, owns_each_block_once }
 import ./helpers { after_each_cut, payment, run_writer, save_word, seventy }
 
@@ -151,4 +152,25 @@ test "the first fault of the first faulty part is the one that's reported" {
   expect_refusal(edit device, [part(0, 0), part(0, 3)], :damaged)
   expect_refusal(edit device, [part(0, 0), part(1, 0), part(0, 4)], :repeated_sector)
   expect_refusal(edit device, [part(0, 0), part(1, 1), part(0, 1), part(4, 2)], :repeated_writer)
+}
+
+test "two groups that cross both finish, and their sectors always agree" (seed: u64) {
+  var rng = random.new(seed), device = formatted(four), is_done = [false, false]
+  for number, bytes in holding([1, 2]) {
+    device.begin_group([
+      Part { writer: Writer(2 * number), sector: number, bytes },
+      Part { writer: Writer(2 * number + 1), sector: 1 - number, bytes },
+    ])
+  }
+
+  while is_done.has(false) {
+    writer = rng.below(4)
+    is_done[writer / 2] = device.step_writer(Writer(writer), max_bytes: 8) == :done
+    for memory in after_each_cut(device.memory) {
+      sectors = all_contents(Device.recover(memory))
+      expect sectors[0] == sectors[1] and holding([0, 1, 2]).has(sectors[0])
+    }
+  }
+
+  expect [holding([1, 1, 0, 0]), holding([2, 2, 0, 0])].has(all_contents(device))
 }

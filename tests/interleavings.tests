@@ -1,10 +1,11 @@
 import random
-import untearable { Device, Geometry }
+import untearable { Device, Geometry, Part, Writer }
 import ./helpers { after_each_cut }
 import ./referee { Referee }
 
 // What's left to begin: each writer's sectors, and the one reader's. They're taken from the end.
-data Plan { writes: List<List<Int>>, reads: List<Int> }
+// Each group is its parts' writers and sectors, and can begin whenever its writers are free.
+data Plan { writes: List<List<Int>>, reads: List<Int>, groups: List<List<(Int, Int)>> = [] }
 
 // Tries every order of the plan's steps, and every outcome of a power cut after each step. Orders
 // that lead to the same state are followed once. Returns the number of states.
@@ -44,6 +45,20 @@ fn next_states(referee: Referee, plan: Plan) -> List<(Referee, Plan)> {
     states.push((next, left))
   }
 
+  for at, group in plan.groups {
+    if group.any(((writer, _)) => referee.is_writing(writer)) { continue }
+    var next = copy referee, left = copy plan
+    _ = left.groups.remove(at)
+    bytes = [u8(200 + left.groups.size); 16]
+    next.begin_group(group.map(((writer, sector)) => Part {
+      writer: Writer(writer),
+      sector,
+      bytes,
+    }))
+
+    states.push((next, left))
+  }
+
   var next = copy referee, left = copy plan
   if next.is_reading(0) {
     next.step_reader(0, 8)
@@ -69,6 +84,43 @@ test "every order of three writers and a reader of one sector, with every power 
   expect explore(Plan { writes: [[0], [0], [0]], reads: [0] }) > 5000
 }
 
+test "every order of two groups that cross, and a reader, with every power cut" {
+  set_time_limit(120s)
+  groups: List<List<(Int, Int)>> = [[(0, 0), (1, 1)], [(2, 1), (3, 0)]]
+  expect explore(Plan { writes: [[], [], [], []], reads: [each(0, 1)], groups }) > 3000
+}
+
+test "every order of a group, single writes by its writers and another, and a reader" {
+  set_time_limit(120s)
+  writes: List<List<Int>> = each([[1], [], [0]], [[], [0], [1]])
+  expect explore(Plan { writes, reads: [each(0, 1)], groups: [[(0, 0), (1, 1)]] }) > 3000
+}
+
+test "every order of two groups whose writers change places, and a reader" {
+  set_time_limit(120s)
+  sector = each(0, 1)
+  groups: List<List<(Int, Int)>> = [[(0, 0), (1, 1)], [(1, sector), (0, 1 - sector)]]
+  expect explore(Plan { writes: [[], []], reads: [1, 0], groups }) > 500
+}
+
+// Gives some of the free writers different sectors, in any order. `first` has to be free.
+fn random_parts(referee: Referee, first: Int, bytes: [u8], edit rng: random.Rng) -> List<Part> {
+  from bytes
+
+  Geometry { sector_size, sectors, writers } = referee.device.geometry()
+  var others = List.filled_by(writers, n => n).filter(n => n != first and not referee.is_writing(n))
+  var places = List.filled_by(sectors, sector => sector)
+  rng.shuffle(edit others)
+  rng.shuffle(edit places)
+
+  members = [first].list() + others
+  List.filled_by(rng.between(1, min(members.size, sectors)), at => Part {
+    writer: Writer(members[at]),
+    sector: places[at],
+    bytes: bytes[at * sector_size..(at + 1) * sector_size],
+  })
+}
+
 test "a long random run, with cuts, crashes and cuts during recovery" (seed: u64) {
   var rng = random.new(seed)
   geometry = Geometry {
@@ -78,6 +130,7 @@ test "a long random run, with cuts, crashes and cuts during recovery" (seed: u64
   }
 
   readers = rng.between(1, 3)
+  has_groups = each(false, true)
   var referee = Referee(geometry, readers)
   for _ in 0..600 {
     sector = rng.below(geometry.sectors)
@@ -86,6 +139,11 @@ test "a long random run, with cuts, crashes and cuts during recovery" (seed: u64
     reader = rng.below(readers)
     match rng.below(100) {
       0..=69 if referee.is_writing(writer) => _ = referee.step_writer(writer, max_bytes)
+      0..=69 if has_groups and rng.below(2) == 0 => {
+        bytes = rng.bytes(geometry.sectors * geometry.sector_size)
+        parts = random_parts(referee, writer, bytes, edit rng)
+        if rng.below(4) == 0 { referee.write_group(parts) } else { referee.begin_group(parts) }
+      }
       0..=9 => referee.write(writer, sector, rng.bytes(geometry.sector_size))
       10..=69 => referee.begin_write(writer, sector, rng.bytes(geometry.sector_size))
       70..=96 if referee.is_reading(reader) => referee.step_reader(reader, max_bytes)
@@ -95,7 +153,7 @@ test "a long random run, with cuts, crashes and cuts during recovery" (seed: u64
       else => {
         var memory = copy referee.device.memory
         memory.cut_power(rng.next())
-        memory.lose_power_after(rng.below(12))
+        memory.lose_power_after(rng.below(13))
         memory = Device.recover(memory).into_memory()
         memory.cut_power(rng.next())
         referee.restart(memory)

@@ -1,11 +1,12 @@
 // Drives a device, and judges it by the rules alone. It knows nothing of stages or logs, and sees
 // only what a user can.
 
-import untearable { Device, Geometry, Reader, SimulatedMemory, Writer }
+import untearable { Device, Geometry, Part, Reader, SimulatedMemory, Writer }
 import ./helpers { TestDevice, all_contents, contents, formatted, owns_each_block_once }
 
-// A write takes effect at one of its own steps, and is `shown` from then on.
-data Write { sector: Int, bytes: List<u8>, is_shown: Bool = false }
+// A write takes effect at one of its own steps, and is `shown` from then on. `group` has the
+// writers of all the parts that it's one with, which for a single write is just its own.
+data Write { sector: Int, bytes: List<u8>, group: List<Int>, is_shown: Bool = false }
 data Read { block: Int, bytes: List<u8> }
 
 pub type Referee {
@@ -31,36 +32,79 @@ pub fn Referee.is_reading(self, reader: Int) -> Bool { @reads[reader] is not non
 
 pub fn Referee.begin_write(edit self, writer: Int, sector: Int, bytes: [u8]) {
   @device.begin_write(Writer(writer), sector, bytes)
-  @writes[writer] = Write { sector, bytes }
+  @writes[writer] = Write { sector, bytes, group: [writer] }
+  @check_sectors()
+}
+
+pub fn Referee.begin_group(edit self, parts: [Part]) {
+  @device.begin_group(parts)
+  group = parts.map(part => Int(part.writer))
+  for part in parts {
+    @writes[Int(part.writer)] = Write { sector: part.sector, bytes: part.bytes, group }
+  }
+
   @check_sectors()
 }
 
 // Returns false if the writer had to wait.
 pub fn Referee.step_writer(edit self, writer: Int, max_bytes: Int) -> Bool {
+  before = copy @device
   progress = @device.step_writer(Writer(writer), max_bytes)
-  edit write = @writes[writer] else panic("the writer is idle")
-  if not write.is_shown and contents(@device, write.sector) == write.bytes {
-    write.is_shown = true
-    @sectors[write.sector] = write.bytes
+  stepped = copy @writes[writer] else panic("the writer is idle")
+  if progress == :waiting {
+    expect @device == before and stepped.group.any(n => @may_wait(n))
   }
 
-  if progress == :done {
-    expect write.is_shown
-    @writes[writer] = none
+  // If any part shows, they all have to.
+  is_showing = not stepped.is_shown and contents(@device, stepped.sector) == stepped.bytes
+  for member in stepped.group {
+    edit write = @writes[member] else panic("a group was split")
+    if is_showing {
+      write.is_shown = true
+      @sectors[write.sector] = write.bytes
+    }
+
+    if progress == :done {
+      expect write.is_shown
+      @writes[member] = none
+    } else {
+      expect @device.begin_write(Writer(member), write.sector, write.bytes) fails :busy
+    }
   }
 
   @check_sectors()
   progress != :waiting
 }
 
+// Whether a reader has the writer's spare, or another write is under way to its sector.
+fn Referee.may_wait(self, writer: Int) -> Bool {
+  spare = @device.spare_of(Writer(writer))
+  @reads.any(read => read?.block == spare)
+    or @writes.count(write => write?.sector == @writes[writer]?.sector) > 1
+}
+
 pub fn Referee.write(edit self, writer: Int, sector: Int, bytes: [u8]) {
   @device.write(Writer(writer), sector, bytes) catch :would_wait {
-    expect @writes.any(write => write is not none) or @reads.any(read => read is not none)
-    @check_sectors()
+    @check_refusal()
     return
   }
 
   @sectors[sector] = bytes
+  @check_sectors()
+}
+
+pub fn Referee.write_group(edit self, parts: [Part]) {
+  @device.write_group(parts) catch :would_wait {
+    @check_refusal()
+    return
+  }
+
+  for part in parts { @sectors[part.sector] = part.bytes }
+  @check_sectors()
+}
+
+fn Referee.check_refusal(self) {
+  expect @writes.any(write => write is not none) or @reads.any(read => read is not none)
   @check_sectors()
 }
 
@@ -95,12 +139,22 @@ pub fn Referee.restart(edit self, take memory: SimulatedMemory) {
     @sectors[sector] = bytes
   }
 
+  // A group that hadn't shown has happened in all of its sectors, or in none.
+  for slot in @writes {
+    write = slot else continue
+    expect write.is_shown or write.group.all(n => @has_happened(n) == @has_happened(write.group[0]))
+  }
+
   expect owns_each_block_once(@device)
   for edit write in @writes { write = none }
   for edit read in @reads {
     read = none
     _ = @device.add_reader()
   }
+}
+
+fn Referee.has_happened(self, writer: Int) -> Bool {
+  @writes[writer] is some(write) and @sectors[write.sector] == write.bytes
 }
 
 fn Referee.check_sectors(self) {
