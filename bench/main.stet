@@ -2,7 +2,7 @@
 // own cost. The baseline is a copy that could tear.
 
 import random
-import untearable { Device, Geometry, Memory, Reader, SimulatedMemory, Writer }
+import untearable { Device, Geometry, Memory, Part, Reader, SimulatedMemory, Writer }
 
 const device_size = 1 << 30
 const operations = 1_000_000
@@ -52,6 +52,15 @@ fn measure<M: Memory>(take memory: M, geometry: Geometry) {
 
   time("write", operations, () => {
     for sector in sectors { device.write(Writer(0), sector, bytes) }
+  })
+
+  time("a group of two", operations, () => {
+    for sector in sectors {
+      device.write_group([
+        Part { writer: Writer(0), sector, bytes },
+        Part { writer: Writer(1), sector: geometry.sectors - 1 - sector, bytes },
+      ])
+    }
   })
 
   time("read", operations, () => {

@@ -1,6 +1,7 @@
-// Moves $300 from Ann to Bo, whose balances share a sector, and cuts the power at every step.
+// Moves $300 from Ann to Bo, and cuts the power at every step. At first their balances share a
+// sector, and then each has its own.
 
-import untearable { Device, Geometry, SimulatedMemory, Writer }
+import untearable { Device, Geometry, Part, SimulatedMemory, Writer }
 
 const before = "Ann $500Bo  $100"
 const after = "Ann $200Bo  $400"
@@ -72,8 +73,40 @@ fn read_slowly() {
   Console.print("  and now the write is {device.step_writer(Writer(0))}")
 }
 
+// Puts the balances from sectors 1 and 2 side by side.
+fn read_both(memory: SimulatedMemory, edit bytes: [u8]) {
+  device = Device.recover(memory)
+  var sector = [u8(0); 16]
+  for account in 0..2 {
+    device.read(1 + account, edit sector)
+    bytes[8 * account..8 * account + 8].copy_from(sector[..8])
+  }
+}
+
+fn pay_as_a_group() {
+  Console.print("With a sector each, the payment is a group:")
+  var device = new_ledger(), step = 0
+  device.write_group([
+    Part { writer: Writer(0), sector: 1, bytes: "Ann $500        " },
+    Part { writer: Writer(1), sector: 2, bytes: "Bo  $100        " },
+  ])
+
+  device.begin_group([
+    Part { writer: Writer(0), sector: 1, bytes: "Ann $200        " },
+    Part { writer: Writer(1), sector: 2, bytes: "Bo  $400        " },
+  ])
+
+  loop {
+    progress = device.step_writer(Writer(0))
+    step += 1
+    Console.print("  cut after the group's step {step}: {outcomes(device.memory, read_both)}")
+    if progress == :done { break }
+  }
+}
+
 fn main() {
   write_in_place()
   write_in_steps()
   read_slowly()
+  pay_as_a_group()
 }
