@@ -58,7 +58,7 @@ fn Device.join(edit self, leader: Size, member: Size) {
 fn Device.step_group(edit self, leader: Size, max_bytes: StepSize) -> Progress fails Error {
   // Up to the commit, one writer moves at a time, and the leader goes last.
   if @writers[leader].followers.get(@writers[leader].ready) is some(follower) {
-    progress = @step_alone(follower, max_bytes)
+    progress = @advance(follower, max_bytes)
     if @writers[follower].stage == :commit { @writers[leader].ready += 1 }
     return progress
   }
@@ -83,7 +83,7 @@ fn Device.step_group(edit self, leader: Size, max_bytes: StepSize) -> Progress f
     }
   }
 
-  @step_alone(leader, max_bytes)
+  @advance(leader, max_bytes)
 }
 
 fn Device.any_member(self, leader: Size, test: fn(WriterState) -> Bool) -> Bool {
@@ -94,6 +94,7 @@ fn Device.is_damaged(self, sector: Int) -> Bool {
   @memory.load(@layout.entry_at(sector)) >= u64(@layout.geometry.blocks())
 }
 
+// None of them will wait, since the group has its sectors, and they're all different.
 fn Device.advance_followers(edit self, leader: Size) fails Error {
   for at in 0..@writers[leader].followers.size {
     _ = @advance(@writers[leader].followers[at], line_size)

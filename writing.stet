@@ -40,7 +40,7 @@ fn WriterState.is_swapping(self) -> Bool { @stage is :save_commit | :flip | :sav
 pub fn Device.write(edit self, writer: Writer, sector: Int, bytes: [u8]) fails Error {
   @fill_spare(writer, sector, bytes)
   loop {
-    match @step_alone(Int(writer), line_size) {
+    match @advance(Int(writer), line_size) {
       :working => {}
       :waiting => panic("nobody was in the way, and nobody else has moved")
       :done => return
@@ -77,16 +77,14 @@ pub fn Device.step_writer(edit self, writer: Writer, max_bytes: StepSize = line_
     fails Error {
   number = @check_writer(writer)
   leader = @writers[number].leader else number
-  if @writers[leader].followers.is_empty() { return @step_alone(number, max_bytes) }
+  if @writers[leader].followers.is_empty() { return @advance(number, max_bytes) }
   @step_group(leader, max_bytes)
 }
 
-fn Device.step_alone(edit self, number: Size, max_bytes: StepSize) -> Progress fails Error {
-  if @must_wait(@writers[number]) { :waiting } else { @advance(number, max_bytes) }
-}
+// Makes one writer's next move. It's inlined, or a single write would pay for a call at each step.
+inline fn Device.advance(edit self, number: Size, max_bytes: StepSize) -> Progress fails Error {
+  if @must_wait(@writers[number]) { return :waiting }
 
-// Moves one writer, which needn't wait.
-fn Device.advance(edit self, number: Size, max_bytes: StepSize) -> Progress fails Error {
   edit state = @writers[number]
   match state.stage {
     :idle => {}
