@@ -60,14 +60,7 @@ spec fn is_new_device(device: Device<FlatModel>) -> Bool {
   is_new_memory(device.memory, device.layout)
     and device.readers.is_empty()
     and device.writers.size == geometry.writers
-    and every w in 0..geometry.writers {
-      state = device.writers[w]
-      state.stage == :idle
-        and state.sector == 0
-        and state.outgoing == 0
-        and state.bytes.is_empty()
-        and state.spare == geometry.sectors + w
-    }
+    and every w in 0..geometry.writers { is_fresh(device.writers[w], geometry.sectors + w) }
 }
 
 // Only the magic has been touched, or it's gone for good, or all the rest is finished and saved.
@@ -177,15 +170,16 @@ fn opening_a_flat_device(start: FlatModel, layout: Layout) -> Device<FlatModel> 
   logs = loading_new_logs(memory, loaded)
 
   save(edit memory, 0, loaded.entry_at(0))
-  for log in logs {
-    invariant is_new_memory(memory, layout)
 
-    finishing_no_swap(edit memory, loaded, log)
+  var writers = List<WriterState>()
+  for writer in 0..logs.size {
+    invariant is_new_memory(memory, layout), writers.size == writer
+    invariant every w in 0..writer { is_fresh(writers[w], layout.geometry.sectors + w) }
+
+    writers.push(WriterState { spare: settling_no_swap(edit memory, loaded, logs, writer) })
   }
 
   memory.fence()
-
-  writers = logs.map(log => WriterState { spare: log.spare })
   Device { memory, layout: loaded, writers }
 }
 
@@ -200,12 +194,13 @@ fn loading_new_logs(memory: FlatModel, layout: Layout) -> List<SwapLog> {
   load_logs(memory, layout.geometry)
 }
 
-fn finishing_no_swap(edit memory: FlatModel, layout: Layout, log: SwapLog) {
-  proved require is_new_memory(memory, layout), log.sector == 0, log.spare != 0
+fn settling_no_swap(edit memory: FlatModel, layout: Layout, logs: [SwapLog], writer: Size) -> Size {
+  proved require is_new_memory(memory, layout), writer < logs.size
+  proved require logs[writer].sector == 0, logs[writer].spare != 0
   claim never panics
-  claim is_new_memory(memory, layout)
+  claim is_new_memory(memory, layout), result == logs[writer].spare
 
-  _ = settle_swap(edit memory, layout, [log], 0)
+  settle_swap(edit memory, layout, logs, writer)
 }
 
 proof fn a_layout_is_whole_words(layout: Layout) {
@@ -221,6 +216,7 @@ spec fn is_saved_copy_of(flat: FlatModel, model: Model) -> Bool {
       holds_for_good(flat, 8 * w + 8, Int(log.sector.value))
         and holds_for_good(flat, 8 * w + 9, Int(log.incoming.value))
         and holds_for_good(flat, 8 * w + 10, Int(log.spare.value))
+        and holds_for_good(flat, 8 * w + 11, Int(log.leader.value))
     })
     and (every s, entry in model.map {
       holds_for_good(flat, layout.map_at / 8 + s, Int(entry.value))
@@ -241,8 +237,10 @@ spec fn has_saved_byte(memory: FlatModel, at: Int, byte: u8) -> Bool {
 
 // Where the other proofs start. What `format` leaves is `Model.formatted`, and on that its device
 // is sound, with every sector zero.
-pub proof fn a_new_device_is_sound(made: Device<FlatModel>, device: Modeled) {
-  require is_new_device(made), identical(device.memory, Model.formatted(made.layout))
+pub proof fn a_new_device_is_sound(made: Device<FlatModel>, leftovers: [u64], device: Modeled) {
+  require is_new_device(made), leftovers.size == made.writers.size
+  require every w, word in leftovers { holds(made.memory, 8 * w + 11, Int(word)) }
+  require identical(device.memory, Model.formatted(made.layout, leftovers))
   require identical(device.layout, made.layout),
     device.writers == made.writers,
     device.readers == made.readers

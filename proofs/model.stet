@@ -11,7 +11,7 @@ import ../memory { Memory }
 // anything.
 pub data Word { value: u64, fallback: u64?, is_saved: Bool, is_flushed: Bool }
 pub data Block { bytes: List<u8>, is_saved: Bool, is_flushed: Bool }
-pub data LogWords { sector: Word, incoming: Word, spare: Word }
+pub data LogWords { sector: Word, incoming: Word, spare: Word, leader: Word }
 pub type Operation = store(Int, u64) | write(Int, List<u8>) | flush(Int, Size) | fence
 
 // With the history, two calls that leave the same model have passed through the same states too.
@@ -40,6 +40,7 @@ pub fn could_leave(before: Model, after: Model) -> Bool {
       could_leave_word(before.logs[w].sector, after.logs[w].sector)
         and could_leave_word(before.logs[w].incoming, after.logs[w].incoming)
         and could_leave_word(before.logs[w].spare, after.logs[w].spare)
+        and could_leave_word(before.logs[w].leader, after.logs[w].leader)
     })
     and (every s in 0..before.map.size { could_leave_word(before.map[s], after.map[s]) })
     and every b in 0..before.blocks.size {
@@ -68,6 +69,7 @@ pub Model is Memory {
         0 => @logs[at / 64 - 1].sector.value
         8 => @logs[at / 64 - 1].incoming.value
         16 => @logs[at / 64 - 1].spare.value
+        24 => @logs[at / 64 - 1].leader.value
         else => panic("that's padding")
       }
     }
@@ -82,6 +84,7 @@ pub Model is Memory {
         0 => @logs[at / 64 - 1].sector.store(word)
         8 => @logs[at / 64 - 1].incoming.store(word)
         16 => @logs[at / 64 - 1].spare.store(word)
+        24 => @logs[at / 64 - 1].leader.store(word)
         else => panic("that's padding")
       }
     }
@@ -107,6 +110,7 @@ pub Model is Memory {
       sector: @logs[i].sector.flushed_if(at <= 64 * i + 64 <= last),
       incoming: @logs[i].incoming.flushed_if(at <= 64 * i + 72 <= last),
       spare: @logs[i].spare.flushed_if(at <= 64 * i + 80 <= last),
+      leader: @logs[i].leader.flushed_if(at <= 64 * i + 88 <= last),
     })
 
     @map = List.filled_by(@map.size, i => @map[i].flushed_if(at <= @layout.map_at + 8 * i <= last))
@@ -122,6 +126,7 @@ pub Model is Memory {
       sector: log.sector.fenced(),
       incoming: log.incoming.fenced(),
       spare: log.spare.fenced(),
+      leader: log.leader.fenced(),
     })
 
     @map = @map.map(word => word.fenced())
@@ -152,15 +157,19 @@ fn Word.flushed_if(self, is_covered: Bool) -> Word {
 
 fn Word.fenced(self) -> Word { Word { ..self, is_saved: @is_saved or @is_flushed } }
 
-// What a format leaves, as formatting.stet proves.
-pub fn Model.formatted(layout: Layout) -> Model {
+// What a format leaves, as formatting.stet proves. It stores no leaders, so those words keep
+// whatever they held, which is `leftovers`.
+pub fn Model.formatted(layout: Layout, leftovers: [u64]) -> Model {
+  require leftovers.size == layout.geometry.writers
+
   geometry = layout.geometry
   zeros = List.filled(geometry.sector_size, u8(0))
   Model {
     layout,
     logs: List.filled_by(geometry.writers, writer => {
       spare = saved_word(geometry.sectors + writer)
-      LogWords { sector: saved_word(0), incoming: spare, spare }
+      leader = Word { ..spare, value: leftovers[writer] }
+      LogWords { sector: saved_word(0), incoming: spare, spare, leader }
     }),
     map: List.filled_by(geometry.sectors, sector => saved_word(sector)),
     blocks: List.filled(geometry.blocks(), Block {

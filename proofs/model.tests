@@ -1,6 +1,6 @@
 import random
-import ../device { Device, Writer }
-import ../layout { Geometry, log_incoming_at, log_sector_at, log_spare_at }
+import ../device { Device, Part, Writer }
+import ../layout { Geometry, log_incoming_at, log_leader_at, log_sector_at, log_spare_at }
 import ../simulated { SimulatedMemory }
 import ./flat_model { FlatModel, FlatWord }
 
@@ -15,7 +15,8 @@ fn check_word(word: Word, at: Int, memory: SimulatedMemory, cut: SimulatedMemory
 
 // The model of a simulated memory that has nothing left at risk.
 fn model_of(memory: SimulatedMemory, layout: Layout) -> Model {
-  var model = Model.formatted(layout)
+  leaders = List.filled_by(layout.geometry.writers, writer => memory.load(log_leader_at(writer)))
+  var model = Model.formatted(layout, leaders)
   for writer in 0..model.logs.size {
     model.logs[writer].sector.value = memory.load(log_sector_at(writer))
     model.logs[writer].incoming.value = memory.load(log_incoming_at(writer))
@@ -43,6 +44,7 @@ fn check_model(model: Model, memory: SimulatedMemory, cut: SimulatedMemory) {
     check_word(log.sector, log_sector_at(writer), memory, cut)
     check_word(log.incoming, log_incoming_at(writer), memory, cut)
     check_word(log.spare, log_spare_at(writer), memory, cut)
+    check_word(log.leader, log_leader_at(writer), memory, cut)
   }
 
   for sector, entry in model.map {
@@ -64,8 +66,12 @@ test "the model starts as a real format does, and allows every simulated cut" (s
     writers: rng.between(1, 3),
   }
 
-  var modeled = Device.recover(Model.formatted(Layout(geometry)))
-  var simulated = Device.format(SimulatedMemory(geometry.memory_size()), geometry)
+  var used = SimulatedMemory(geometry.memory_size())
+  leftovers = List.filled_by(geometry.writers, _ => rng.next())
+  for writer, word in leftovers { used.store(log_leader_at(writer), word) }
+
+  var modeled = Device.recover(Model.formatted(Layout(geometry), leftovers))
+  var simulated = Device.format(used, geometry)
   for _ in 0..100 {
     var cut = copy simulated.memory
     cut.cut_power(rng.next())
@@ -74,7 +80,7 @@ test "the model starts as a real format does, and allows every simulated cut" (s
     // A device never stores a word twice without saving it.
     expect not modeled.memory.map.any(may_be_anything)
     for log in modeled.memory.logs {
-      expect not [log.sector, log.incoming, log.spare].any(may_be_anything)
+      expect not [log.sector, log.incoming, log.spare, log.leader].any(may_be_anything)
     }
 
     writer = Writer(rng.below(geometry.writers))
@@ -84,8 +90,10 @@ test "the model starts as a real format does, and allows every simulated cut" (s
     if progress == :done {
       sector = rng.below(geometry.sectors)
       bytes = rng.bytes(geometry.sector_size)
-      simulated.begin_write(writer, sector, bytes)
-      modeled.begin_write(writer, sector, bytes)
+      other = Part { writer: Writer(rng.below(geometry.writers)), sector: 0, bytes }
+      parts = [Part { writer, sector, bytes }, other]
+      simulated.begin_group(parts) catch _ { simulated.begin_write(writer, sector, bytes) }
+      modeled.begin_group(parts) catch _ { modeled.begin_write(writer, sector, bytes) }
     }
   }
 }
@@ -95,8 +103,8 @@ test "the model starts as a real format does, and allows every simulated cut" (s
 test "after any operations, the model allows every simulated cut" (seed: u64) {
   var rng = random.new(seed)
   layout = Layout(Geometry { sector_size: 16, sectors: 2, writers: 2 })
-  words = [64, 72, 80, 128, 136, 144, 192, 200]
-  var model = Model.formatted(layout)
+  words = [64, 72, 80, 88, 128, 136, 144, 152, 192, 200]
+  var model = Model.formatted(layout, [0, 0])
   var memory = Device.format(SimulatedMemory(layout.size), layout.geometry).into_memory()
   for _ in 0..200 {
     word_at = words[rng.below(words.size)]

@@ -7,6 +7,14 @@ spec fn is_recoverable(memory: Model) -> Bool {
   has_words_in_range(memory) and claims_blocks_once(memory) and has_enough_saved(memory)
 }
 
+spec fn is_marked(word: u64) -> Bool { word >= follower_mark }
+
+spec fn unmarked(word: u64) -> Int {
+  if is_marked(word) { word - follower_mark } else { word }
+}
+
+spec fn spare_in(log: LogWords) -> Int { unmarked(log.spare.value) }
+
 spec fn has_words_in_range(memory: Model) -> Bool {
   memory.has_shape()
     and (every s in 0..memory.map.size { memory.map[s].value < memory.blocks.size })
@@ -14,7 +22,8 @@ spec fn has_words_in_range(memory: Model) -> Bool {
       log = memory.logs[w]
       log.sector.value < memory.map.size
         and log.incoming.value < memory.blocks.size
-        and log.spare.value < memory.blocks.size
+        and spare_in(log) < memory.blocks.size
+        and (not is_marked(log.spare.value) or log.leader.value < memory.logs.size)
     }
 }
 
@@ -23,7 +32,21 @@ spec fn is_pending(memory: Model, writer: Int) -> Bool {
   require 0 <= writer < memory.logs.size, memory.logs[writer].sector.value < memory.map.size
 
   log = memory.logs[writer]
-  memory.map[Int(log.sector.value)].value == log.spare.value
+  memory.map[Int(log.sector.value)].value == spare_in(log)
+}
+
+// Whether a writer's commit counts, because it's no follower's or because its leader has committed.
+spec fn is_backed(memory: Model, writer: Int) -> Bool {
+  require 0 <= writer < memory.logs.size
+
+  log = memory.logs[writer]
+  not is_marked(log.spare.value)
+    or (log.leader.value < memory.logs.size
+      and is_leaders_commit(memory.logs[Int(log.leader.value)]))
+}
+
+spec fn is_leaders_commit(log: LogWords) -> Bool {
+  not is_marked(log.spare.value) and log.spare.value != log.incoming.value
 }
 
 // No block is claimed twice, except by a pending swap.
@@ -37,14 +60,14 @@ spec fn claims_blocks_once(memory: Model) -> Bool {
   })
     and (every w in 0..logs.size {
       every s in 0..map.size {
-        (map[s].value != logs[w].spare.value or logs[w].sector.value == s)
+        (map[s].value != spare_in(logs[w]) or logs[w].sector.value == s)
           and (not is_pending(memory, w) or map[s].value != logs[w].incoming.value)
       }
     })
     and every w in 0..logs.size {
       every v in 0..logs.size {
-        (w == v or logs[w].spare.value != logs[v].spare.value)
-          and (not is_pending(memory, w) or logs[w].incoming.value != logs[v].spare.value)
+        (w == v or spare_in(logs[w]) != spare_in(logs[v]))
+          and (not is_pending(memory, w) or logs[w].incoming.value != spare_in(logs[v]))
           and (w == v
             or not is_pending(memory, w)
             or not is_pending(memory, v)
@@ -67,30 +90,34 @@ spec fn has_enough_saved(memory: Model) -> Bool {
       }
     })
     and every s in 0..map.size {
-      map[s].is_saved or any w in 0..logs.size { is_flip_of(logs[w], s, map[s]) }
+      map[s].is_saved
+        or any w in 0..logs.size { is_flip_of(logs[w], s, map[s]) and is_backed(memory, w) }
     }
 }
 
 spec fn is_flip_of(log: LogWords, sector: Int, entry: Word) -> Bool {
   log.sector.value == sector
     and entry.value == log.incoming.value
-    and entry.fallback == log.spare.value
+    and entry.fallback is some(before)
+    and before == spare_in(log)
 }
 
-// Whether this is the block that recovery should give a sector: a pending swap's, or else its own.
+// Whether this is the block that recovery should give a sector: that of a pending swap that's
+// backed, or else its own.
 spec fn is_due(memory: Model, sector: Int, block: Int) -> Bool {
   require 0 <= sector < memory.map.size
 
   entry = memory.map[sector].value
   logs = memory.logs
-  (block == entry and every w in 0..logs.size { logs[w].spare.value != entry })
+  (block == entry
+      and every w in 0..logs.size { spare_in(logs[w]) != entry or not is_backed(memory, w) })
     or any w in 0..logs.size {
-      logs[w].spare.value == entry and logs[w].incoming.value == block
+      spare_in(logs[w]) == entry and is_backed(memory, w) and logs[w].incoming.value == block
     }
 }
 
-spec fn is_log_saved(log: LogWords) -> Bool {
-  log.sector.is_saved and log.incoming.is_saved and log.spare.is_saved
+spec fn is_note_saved(log: LogWords) -> Bool {
+  log.sector.is_saved and log.incoming.is_saved and log.leader.is_saved
 }
 
 // The word hasn't been stored to, though it may have been flushed or saved.
@@ -100,10 +127,10 @@ spec fn keeps_word(before: Word, after: Word) -> Bool {
     and (after.is_saved or not before.is_saved)
 }
 
-spec fn keeps_log(before: LogWords, after: LogWords) -> Bool {
+spec fn keeps_note(before: LogWords, after: LogWords) -> Bool {
   keeps_word(before.sector, after.sector)
     and keeps_word(before.incoming, after.incoming)
-    and keeps_word(before.spare, after.spare)
+    and keeps_word(before.leader, after.leader)
 }
 
 spec fn keeps_blocks(before: Model, after: Model) -> Bool {
@@ -116,49 +143,80 @@ spec fn keeps_blocks(before: Model, after: Model) -> Bool {
     }
 }
 
-// Nothing has been stored but the flips of some pending swaps, and those only once the logs were
-// saved.
+// Nothing is stored until the logs have been saved.
 spec fn is_partly_recovered(start: Model, now: Model) -> Bool {
-  has_words_in_range(start)
-    and keeps_blocks(start, now)
-    and (every w in 0..start.logs.size { keeps_log(start.logs[w], now.logs[w]) })
-    and every s in 0..start.map.size {
-      keeps_word(start.map[s], now.map[s])
-        or (are_logs_saved(now) and any w in 0..start.logs.size {
-          is_pending(start, w) and is_flip_of(start.logs[w], s, now.map[s])
-        })
+  is_untouched(start, now) or is_partly_settled(start, now)
+}
+
+spec fn is_untouched(start: Model, now: Model) -> Bool {
+  keeps_blocks(start, now)
+    and (every s in 0..start.map.size { keeps_word(start.map[s], now.map[s]) })
+    and every w in 0..start.logs.size {
+      keeps_note(start.logs[w], now.logs[w]) and keeps_word(start.logs[w].spare, now.logs[w].spare)
     }
 }
 
-spec fn are_logs_saved(memory: Model) -> Bool {
-  every w in 0..memory.logs.size { is_log_saved(memory.logs[w]) }
+// The logs have been saved. Since then, some pending swaps have been flipped if they're backed, or
+// had their commits taken back if they aren't.
+spec fn is_partly_settled(start: Model, now: Model) -> Bool {
+  has_words_in_range(start)
+    and keeps_blocks(start, now)
+    and (every w in 0..start.logs.size {
+      before = start.logs[w]
+      after = now.logs[w]
+      keeps_note(before, after)
+        and is_note_saved(after)
+        and ((keeps_word(before.spare, after.spare) and after.spare.is_saved)
+          or (is_pending(start, w)
+            and not is_backed(start, w)
+            and after.spare.value == before.incoming.value
+            and after.spare.fallback == before.spare.value))
+    })
+    and every s in 0..start.map.size {
+      keeps_word(start.map[s], now.map[s]) or any w in 0..start.logs.size {
+        is_pending(start, w) and is_backed(start, w) and is_flip_of(start.logs[w], s, now.map[s])
+      }
+    }
 }
 
-// Whether a device is what a memory holds, with all its pending swaps flipped, and its table saved.
+// A writer as recovery makes it.
+spec fn is_fresh(state: WriterState, spare: Int) -> Bool {
+  state.stage == :idle
+    and state.sector == 0
+    and state.outgoing == 0
+    and state.bytes.is_empty()
+    and state.leader is none
+    and state.followers.is_empty()
+    and state.ready == 0
+    and state.spare == spare
+}
+
+// Whether a device is what a memory holds, with no swap left pending, and its table saved.
 spec fn is_recovered_from(device: Modeled, start: Model) -> Bool {
   memory = device.memory
-  is_partly_recovered(start, memory)
+  is_partly_settled(start, memory)
     and identical(device.layout, start.layout)
-    and are_logs_saved(memory)
     and (every s in 0..memory.map.size { memory.map[s].is_saved })
     and device.readers.is_empty()
     and device.writers.size == start.logs.size
     and every w in 0..start.logs.size {
-      state = device.writers[w]
-      state.stage == :idle
-        and state.sector == 0
-        and state.outgoing == 0
-        and state.bytes.is_empty()
-        and state.spare == start.logs[w].spare.value
-        and memory.map[Int(start.logs[w].sector.value)].value != state.spare
+      is_fresh(device.writers[w], spare_in(memory.logs[w]))
+        and memory.logs[w].spare.is_saved
+        and not is_pending(memory, w)
     }
 }
 
 spec fn are_logs_of(logs: [SwapLog], memory: Model) -> Bool {
   logs.size == memory.logs.size and every w in 0..logs.size {
-    logs[w].sector == memory.logs[w].sector.value
-      and logs[w].incoming == memory.logs[w].incoming.value
-      and logs[w].spare == memory.logs[w].spare.value
+    words = memory.logs[w]
+    logs[w].sector == words.sector.value
+      and logs[w].incoming == words.incoming.value
+      and logs[w].spare == spare_in(words)
+      and if logs[w].leader is some(leader) {
+        is_marked(words.spare.value) and leader == words.leader.value
+      } else {
+        not is_marked(words.spare.value)
+      }
   }
 }
 
@@ -187,18 +245,23 @@ pub fn recover_on_the_model(start: Model) -> Modeled {
   logs = loading_logs(memory)
 
   save(edit memory, 0, layout.entry_at(0))
-  prove are_logs_saved(memory)
-  for done, log in logs {
-    invariant is_partly_recovered(start, memory), are_logs_saved(memory)
-    invariant every w in 0..done { is_finished(logs[w], memory) }
 
-    finishing_a_swap(edit memory, log, start, done)
+  var writers = List<WriterState>()
+  for writer in 0..logs.size {
+    invariant is_partly_settled(start, memory), writers.size == writer
+    invariant every w in 0..writer {
+      is_settled(memory, w) and is_fresh(writers[w], spare_in(memory.logs[w]))
+    }
+
+    invariant every w in writer..logs.size {
+      memory.logs[w].spare.value == start.logs[w].spare.value
+    }
+
+    writers.push(WriterState { spare: settling_a_swap(edit memory, logs, writer, start) })
   }
 
-  prove every s in 0..memory.map.size { memory.map[s].is_saved or memory.map[s].is_flushed }
+  prove every s in 0..memory.map.size { will_be_saved(memory.map[s]) }
   memory.fence()
-
-  writers = logs.map(log => WriterState { spare: log.spare })
   Device { memory, layout, writers }
 }
 
@@ -211,30 +274,34 @@ fn loading_logs(memory: Model) -> List<SwapLog> {
   load_logs(memory, memory.layout.geometry)
 }
 
-// The log's swap isn't pending, and the next fence will save its map entry.
-spec fn is_finished(log: SwapLog, memory: Model) -> Bool {
-  log.sector < memory.map.size
-    and memory.map[log.sector].value != log.spare
-    and memory.map[log.sector].is_flushed
+spec fn will_be_saved(word: Word) -> Bool { word.is_saved or word.is_flushed }
+
+// The writer's swap isn't pending, and the next fence will save its spare and its map entry.
+spec fn is_settled(memory: Model, writer: Int) -> Bool {
+  require 0 <= writer < memory.logs.size
+
+  log = memory.logs[writer]
+  log.sector.value < memory.map.size
+    and not is_pending(memory, writer)
+    and will_be_saved(log.spare)
+    and will_be_saved(memory.map[Int(log.sector.value)])
 }
 
-fn finishing_a_swap(edit memory: Model, log: SwapLog, start: Model, writer: Size) {
-  proved require is_recoverable(start), is_partly_recovered(start, memory), are_logs_saved(memory)
-  proved require writer < start.logs.size,
-    log.sector == start.logs[writer].sector.value,
-    log.incoming == start.logs[writer].incoming.value,
-    log.spare == start.logs[writer].spare.value
+fn settling_a_swap(edit memory: Model, logs: [SwapLog], writer: Size, start: Model) -> Size {
+  proved require is_recoverable(start), is_partly_settled(start, memory), are_logs_of(logs, start)
+  proved require writer < logs.size,
+    memory.logs[writer].spare.value == start.logs[writer].spare.value
   claim never panics
-  claim is_partly_recovered(start, memory), are_logs_saved(memory), is_finished(log, memory)
-  claim every s in 0..memory.map.size {
-    before = (old memory).map[s]
-    (memory.map[s].is_flushed or not before.is_flushed)
-      and (memory.map[s].value == before.value
-        or every w in 0..start.logs.size { memory.map[s].value != start.logs[w].spare.value })
+  claim is_partly_settled(start, memory)
+  claim is_settled(memory, writer), result == spare_in(memory.logs[writer])
+  claim every w in 0..logs.size {
+    w == writer
+      or (memory.logs[w].spare.value == (old memory).logs[w].spare.value
+        and (is_settled(memory, w) or not is_settled(old memory, w)))
   }
 
   layout = memory.layout
-  _ = settle_swap(edit memory, layout, loading_logs(start), writer)
+  settle_swap(edit memory, layout, logs, writer)
 }
 
 proof fn a_recovered_device_is_sound(device: Modeled, start: Model) {
@@ -267,12 +334,14 @@ pub fn watching_recovery(start: Model) -> Modeled {
     any Model.flush(_, at, size) returned _ { at == 0 and size == logs_end }
   }
 
-  // Each store turns such an entry from the log's spare to its incoming block.
+  // Each store turns such an entry from the log's spare to its incoming block, or takes back a
+  // follower's commit in its own log.
   claim before Model.store(now, at, word) {
-    any log in start.logs {
-      at == named_entry_at(start, log)
-        and now.map.get(Int(log.sector.value))?.value == log.spare.value
-        and word == log.incoming.value
+    any w, log in start.logs {
+      word == log.incoming.value
+        and now.map.get(Int(log.sector.value)) is some(entry)
+        and entry.value == spare_in(log)
+        and at == if is_backed(start, w) { named_entry_at(start, log) } else { 80 + 64 * w }
     }
   }
 

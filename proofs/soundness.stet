@@ -4,13 +4,17 @@ part of device
 
 pub type Modeled = Device<Model>
 
-spec fn is_sound(device: Modeled) -> Bool {
+spec fn is_sound(device: Modeled) -> Bool { is_consistent(device) and groups_are_in_step(device) }
+
+// This much is also true between the moves that make up a group's step.
+spec fn is_consistent(device: Modeled) -> Bool {
   is_in_range(device)
     and owns_blocks_once(device)
     and swaps_are_apart(device)
     and logs_are_right(device)
     and needed_things_are_saved(device)
     and copies_are_faithful(device)
+    and commits_are_ordered(device)
 }
 
 // What a sector holds.
@@ -37,6 +41,17 @@ spec fn is_committed(state: WriterState) -> Bool {
   state.stage is :save_commit | :flip | :save_flip
 }
 
+spec fn is_preparing(state: WriterState) -> Bool {
+  state.stage is :copy_bytes | :note_swap | :save_block
+}
+
+// The leader of a writer's group. A writer that's in none counts as a group of one.
+spec fn leader_of(device: Modeled, writer: Int) -> Int {
+  require 0 <= writer < device.writers.size
+
+  if device.writers[writer].leader is some(leader) { leader } else { writer }
+}
+
 spec fn is_in_range(device: Modeled) -> Bool {
   memory = device.memory
   size = memory.layout.geometry.sector_size
@@ -49,6 +64,7 @@ spec fn is_in_range(device: Modeled) -> Bool {
       state.sector < memory.map.size
         and state.spare < memory.blocks.size
         and state.outgoing < memory.blocks.size
+        and leader_of(device, w) < device.writers.size
         and (state.stage != :copy_bytes or (state.bytes.size == size and state.copied < size))
     })
     and every r in 0..device.readers.size {
@@ -101,21 +117,28 @@ spec fn stays_below(word: Word, limit: Int) -> Bool {
 }
 
 spec fn is_log_right(log: LogWords, state: WriterState) -> Bool {
-  is_noted = log.sector.value == state.sector and log.incoming.value == state.spare
-  is_note_saved = log.sector.is_saved and log.incoming.is_saved
-  is_uncommitted = log.spare.value == state.spare and log.spare.is_saved
+  is_noted = log.sector.value == state.sector
+    and log.incoming.value == state.spare
+    and if state.leader is some(leader) { log.leader.value == leader } else { true }
+  is_uncommitted = spare_in(log) == state.spare and log.spare.is_saved
+  has_commit =
+    spare_in(log) == state.outgoing and is_marked(log.spare.value) == (state.leader is not none)
   match state.stage {
-    :idle | :copy_bytes | :note_swap => is_note_saved and is_uncommitted
+    :idle | :copy_bytes | :note_swap => is_note_saved(log) and is_uncommitted
     :save_block => is_noted and is_uncommitted
-    :commit => is_noted and is_note_saved and is_uncommitted
+    :commit => is_noted and is_note_saved(log) and is_uncommitted
     :save_commit => is_noted
-      and is_note_saved
-      and log.spare.value == state.outgoing
-      and (log.spare.is_saved or log.spare.fallback == u64(state.spare))
-    :flip | :save_flip =>
-      is_noted and is_note_saved and log.spare.value == state.outgoing and log.spare.is_saved
+      and is_note_saved(log)
+      and has_commit
+      and (log.spare.is_saved
+        or (log.spare.fallback is some(word) and unmarked(word) == state.spare))
+    :flip | :save_flip => is_noted and is_note_saved(log) and has_commit and log.spare.is_saved
     :failed => false  // Only damage gets a writer here.
   }
+}
+
+spec fn may_be_marked(word: Word) -> Bool {
+  is_marked(word.value) or (not word.is_saved and word.fallback is some(value) and is_marked(value))
 }
 
 spec fn logs_are_right(device: Modeled) -> Bool {
@@ -127,6 +150,7 @@ spec fn logs_are_right(device: Modeled) -> Bool {
     is_log_right(log, device.writers[w])
       and stays_below(log.sector, memory.map.size)
       and stays_below(log.incoming, memory.blocks.size)
+      and (not may_be_marked(log.spare) or stays_below(log.leader, memory.logs.size))
   }
 }
 
@@ -174,4 +198,93 @@ spec fn copies_are_faithful(device: Modeled) -> Bool {
         }
       }
     }
+}
+
+// A leader commits after its followers' commits are saved. They flip once its commit is saved, and
+// it's the last to be freed.
+spec fn commits_are_ordered(device: Modeled) -> Bool {
+  require is_in_range(device)
+
+  writers = device.writers
+  every w in 0..writers.size {
+    if writers[w].leader is some(l) {
+      writers[l].leader is none and match writers[w].stage {
+        :copy_bytes | :note_swap | :save_block | :commit =>
+          is_preparing(writers[l]) or writers[l].stage == :commit
+        :save_commit => writers[l].stage == :commit
+        :flip => writers[l].stage is :commit | :save_commit | :flip
+        :save_flip => writers[l].stage is :flip | :save_flip
+        :idle | :failed => false
+      }
+    }
+  }
+}
+
+// Whether a writer's next move would keep that order.
+spec fn has_its_turn(device: Modeled, writer: Int) -> Bool {
+  require is_in_range(device), 0 <= writer < device.writers.size
+
+  writers = device.writers
+  stage = writers[writer].stage
+  if writers[writer].leader is some(l) {
+    stage is not :commit | :flip or writers[l].stage == stage
+  } else {
+    every w in 0..writers.size {
+      if writers[w].leader is some(l) and l == writer {
+        match stage {
+          :commit => writers[w].stage == :flip
+          :flip => writers[w].stage == :save_flip
+          :save_flip => false
+          else => true
+        }
+      }
+    }
+  }
+}
+
+// The stage that a follower that's ready is at between steps.
+spec fn stage_beside(leader: WriterState) -> Stage {
+  match leader.stage {
+    :save_commit | :flip => :flip
+    :save_flip => :save_flip
+    else => :commit
+  }
+}
+
+// A leader lists each of its followers once, and no two of a group have the same sector.
+spec fn is_listed(device: Modeled, leader: Int) -> Bool {
+  require 0 <= leader < device.writers.size
+
+  writers = device.writers
+  followers = writers[leader].followers
+  (every i in 0..followers.size {
+    followers[i] < writers.size
+      and writers[followers[i]].leader is some(l)
+      and l == leader
+      and writers[followers[i]].sector != writers[leader].sector
+  })
+    and (every i in 0..followers.size {
+      every j in 0..i { writers[followers[i]].sector != writers[followers[j]].sector }
+    })
+    and every w in 0..writers.size {
+      if writers[w].leader is some(l) and l == leader {
+        any i in 0..followers.size { followers[i] == w }
+      }
+    }
+}
+
+spec fn is_in_step(device: Modeled, leader: Int) -> Bool {
+  require 0 <= leader < device.writers.size
+
+  state = device.writers[leader]
+  is_listed(device, leader)
+    and state.ready <= state.followers.size
+    and every i in 0..state.followers.size {
+      follower = device.writers[state.followers[i]]
+      if i < state.ready { follower.stage == stage_beside(state) } else { is_preparing(follower) }
+    }
+}
+
+spec fn groups_are_in_step(device: Modeled) -> Bool {
+  every l in 0..device.writers.size { is_in_step(device, l) }
 }

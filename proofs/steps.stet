@@ -12,7 +12,8 @@ spec fn keeps_sectors(before: Modeled, after: Modeled, except: Int?) -> Bool {
     }
 }
 
-// Only one writer has moved, and each write that's still under way has the same bytes and sector.
+// Only one writer has moved, and each write that's still under way has the same bytes, sector and
+// leader.
 spec fn keeps_writes(before: Modeled, after: Modeled, mover: Int) -> Bool {
   is_in_range(before)
     and is_in_range(after)
@@ -21,6 +22,7 @@ spec fn keeps_writes(before: Modeled, after: Modeled, mover: Int) -> Bool {
     and every w in 0..before.writers.size {
       if before.writers[w].stage != :idle and after.writers[w].stage != :idle {
         after.writers[w].sector == before.writers[w].sector
+          and after.writers[w].leader == before.writers[w].leader
           and new_bytes(after, w) == new_bytes(before, w)
       }
     }
@@ -63,11 +65,15 @@ pub fn beginning_a_write(edit device: Modeled, writer: Size, sector: Size, bytes
   device.begin_write(Writer(writer), sector, bytes)
 }
 
-pub fn a_writers_step(edit device: Modeled, writer: Size, max_bytes: StepSize) -> Progress {
-  proved require is_sound(device), writer < device.writers.size
+// A single write's step is one of these, and a group's step is one or more.
+pub fn a_writers_move(edit device: Modeled, writer: Size, max_bytes: StepSize) -> Progress {
+  proved require is_consistent(device), writer < device.writers.size, has_its_turn(device, writer)
   spec before = old device.writers[writer]
   claim never panics
-  claim is_sound(device)
+  claim is_consistent(device)
+  claim device.writers[writer].followers == before.followers,
+    device.writers[writer].ready == before.ready,
+    device.writers[writer].sector == before.sector
 
   // Only a flip changes a sector, and it changes all of it.
   claim keeps_sectors(
@@ -102,13 +108,14 @@ pub fn a_writers_step(edit device: Modeled, writer: Size, max_bytes: StepSize) -
     device.writers[writer].copied == min(before.copied + max_bytes, before.bytes.size)
   }
 
-  progress = device.step_writer(Writer(writer), max_bytes)
+  progress = device.advance(writer, max_bytes)
   prove is_in_range(device)
   prove owns_blocks_once(device)
   prove swaps_are_apart(device)
   prove logs_are_right(device)
   prove needed_things_are_saved(device)
   prove copies_are_faithful(device)
+  prove commits_are_ordered(device)
   progress
 }
 

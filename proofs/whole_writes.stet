@@ -13,6 +13,8 @@ spec fn is_on_the_way(start: Modeled, now: Modeled, writer: Int, sector: Int, by
     and start.writers[writer].stage == :idle
     and not is_locked(start, sector)
     and now.writers[writer].stage != :copy_bytes
+    and now.writers[writer].leader is none
+    and now.writers[writer].followers.is_empty()
     and (now.writers[writer].stage == :idle or now.writers[writer].sector == sector)
     and if now.writers[writer].stage is :save_flip | :idle {
       contents(now, sector) == bytes
@@ -53,7 +55,7 @@ pub fn write_on_the_model(edit device: Modeled, writer: Size, sector: Size, byte
   }
 
   // A cut in the middle finds a sound device, whose sector is old or new.
-  claim before a_writers_step(now, _, _) { is_on_the_way(old device, now, writer, sector, bytes) }
+  claim before a_writers_move(now, _, _) { is_on_the_way(old device, now, writer, sector, bytes) }
 
   filling_a_spare(edit device, writer, sector, bytes)
   loop {
@@ -61,7 +63,7 @@ pub fn write_on_the_model(edit device: Modeled, writer: Size, sector: Size, byte
     invariant device.writers[writer].stage != :idle
     decreases steps_left(device.writers[writer])
 
-    match a_writers_step(edit device, writer, line_size) {
+    match a_writers_move(edit device, writer, line_size) {
       :working => {}
       :waiting => panic("this is proved not to happen")
       :done => return
