@@ -3,7 +3,7 @@
 
 part groups, reading, recovery, writing
 part proofs/cuts, proofs/formatting, proofs/owners, proofs/progress, proofs/recovering
-part proofs/refusals, proofs/soundness, proofs/steps, proofs/whole_writes
+part proofs/group_steps, proofs/refusals, proofs/soundness, proofs/steps, proofs/whole_writes
 
 import ./errors { Error }
 import ./layout { Geometry, Layout, header_size, log_incoming_at, log_sector_at, log_spare_at }

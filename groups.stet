@@ -58,9 +58,8 @@ fn Device.join(edit self, leader: Size, member: Size) {
 fn Device.step_group(edit self, leader: Size, max_bytes: StepSize) -> Progress fails Error {
   // Up to the commit, one writer moves at a time, and the leader goes last.
   if @writers[leader].followers.get(@writers[leader].ready) is some(follower) {
-    progress = @advance(follower, max_bytes)
-    if @writers[follower].stage == :commit { @writers[leader].ready += 1 }
-    return progress
+    if @writers[follower].stage == :save_block { @writers[leader].ready += 1 }
+    return @advance(follower, max_bytes)
   }
 
   match @writers[leader].stage {

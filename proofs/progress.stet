@@ -25,7 +25,11 @@ spec fn is_held_up(device: Modeled, writer: Int) -> Bool {
     or (state.stage == :commit and is_locked(device, state.sector))
 }
 
-// The most steps that a write can still take, apart from those that wait.
+spec fn is_group_held_up(device: Modeled, leader: Int) -> Bool {
+  any w in 0..device.writers.size { leader_of(device, w) == leader and is_held_up(device, w) }
+}
+
+// The most moves that a write can still take, apart from those that wait.
 spec fn steps_left(state: WriterState) -> Int {
   match state.stage {
     :copy_bytes => 6 + state.bytes.size - state.copied
@@ -54,13 +58,18 @@ spec fn is_at_rest(device: Modeled) -> Bool {
 }
 
 // Until everyone has finished, there's work left, and someone whose next step won't wait.
-// steps.stet claims that each such step leaves less work, so they all finish, in whatever order
-// they step.
+// steps.stet and group_steps.stet claim that each such step leaves less work, so they all finish,
+// in whatever order they step.
 pub proof fn there_is_no_deadlock(device: Modeled) {
   require is_sound(device), not is_at_rest(device)
   claim work_left(device) > 0
   claim (any state in device.readers { state.stage == :copying })
     or any w in 0..device.writers.size {
-      device.writers[w].stage != :idle and not is_held_up(device, w)
+      device.writers[w].stage != :idle and not is_group_held_up(device, leader_of(device, w))
     }
+
+  // Whoever holds a sector holds all of its group's, and has no more waiting to do.
+  prove every w in 0..device.writers.size {
+    if is_committed(device.writers[w]) { not is_group_held_up(device, leader_of(device, w)) }
+  }
 }
