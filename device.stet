@@ -4,7 +4,7 @@
 part groups, reading, recovery, writing
 part proofs/cuts, proofs/formatting, proofs/group_starts, proofs/group_steps, proofs/owners
 part proofs/progress, proofs/recovering, proofs/refusals, proofs/soundness, proofs/steps
-part proofs/whole_writes
+part proofs/whole_groups, proofs/whole_writes
 
 import ./errors { Error }
 import ./layout { Geometry, Layout, header_size, log_incoming_at, log_sector_at, log_spare_at }

@@ -12,7 +12,7 @@ pub data Part { writer: Writer, sector: Int, bytes: [u8] }
 pub fn Device.write_group(edit self, parts: [Part]) fails Error {
   @fill_spares(parts)
   loop {
-    match @step_writer(parts[0].writer) {
+    match @step_group(Int(parts[0].writer), line_size) {
       :working => {}
       :waiting => panic("nobody was in the way, and nobody else has moved")
       :done => return

@@ -128,6 +128,14 @@ spec fn can_write_group_at_once(device: Modeled, parts: [Part]) -> Bool {
   }
 }
 
+spec fn is_refusal(device: Modeled, parts: [Part], error: Error) -> Bool {
+  if is_faultless(device, parts) {
+    error == :would_wait
+  } else {
+    is_first_fault(device, parts, error)
+  }
+}
+
 // `write_group` is this, and then the group's steps.
 pub fn filling_spares(edit device: Modeled, parts: [Part]) fails Error {
   proved require is_sound(device)
@@ -135,12 +143,7 @@ pub fn filling_spares(edit device: Modeled, parts: [Part]) fails Error {
   claim terminates
   claim succeeds == can_write_group_at_once(old device, parts)
   claim if fails error {
-    identical(device, old device)
-      and if is_faultless(device, parts) {
-        error == :would_wait
-      } else {
-        is_first_fault(device, parts, error)
-      }
+    is_refusal(old device, parts, error) and identical(device, old device)
   }
 
   claim if succeeds { has_begun(old device, device, parts, parts.size, :note_swap) }

@@ -102,8 +102,7 @@ pub fn step_on_the_model(edit device: Modeled, writer: Size, max_bytes: StepSize
 
 pub fn a_groups_step(edit device: Modeled, leader: Size, max_bytes: StepSize) -> Progress {
   proved require is_sound(device), leader < device.writers.size
-  proved require device.writers[leader].leader is none,
-    not device.writers[leader].followers.is_empty()
+  proved require device.writers[leader].leader is none, device.writers[leader].stage != :idle
   spec stage = (old device).writers[leader].stage
   claim never panics
   claim terminates
@@ -126,7 +125,11 @@ pub fn a_groups_step(edit device: Modeled, leader: Size, max_bytes: StepSize) ->
 
   claim succeeds and every w in 0..device.writers.size {
     if leader_of(old device, w) == leader {
-      (device.writers[w].stage == :idle) == (result == :done)
+      if result == :done {
+        device.writers[w].stage == :idle
+      } else {
+        Int(device.writers[w].stage) >= Int((old device).writers[w].stage)
+      }
     }
   }
 
