@@ -143,8 +143,16 @@ pub fn a_groups_step(edit device: Modeled, leader: Size, max_bytes: StepSize) ->
       work_left(device) < work_left(old device)
     }
 
+  // It copies no more than it may.
+  claim Model.write.calls.size <= 1
+  claim before Model.write(_, _, bytes) { bytes.size <= max_bytes }
+
   // This is all that a cut or a crash in the middle can find.
   claim before a_writers_move(now, _, _) { is_partway(old device, now, leader) }
+  claim never uses Model.store except [a_writers_move]
+  claim never uses Model.write except [a_writers_move]
+  claim never uses Model.flush except [a_writers_move]
+  claim never uses Model.fence except [a_writers_move]
 
   if device.writers[leader].followers.get(device.writers[leader].ready) is some(follower) {
     if device.writers[follower].stage == :save_block { counting_a_follower(edit device, leader) }
@@ -240,6 +248,7 @@ fn moving_followers(edit device: Modeled, leader: Size, start: Modeled, stage: S
   claim has_followers_at(start, device, leader, stage_after(stage))
   claim work_left(device) <= work_left(old device)
   claim before a_writers_move(now, _, _) { is_partway(start, now, leader) }
+  claim Model.write never called
 
   spec followers = start.writers[leader].followers
   for at in 0..device.writers[leader].followers.size {

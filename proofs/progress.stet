@@ -68,8 +68,16 @@ pub proof fn there_is_no_deadlock(device: Modeled) {
       device.writers[w].stage != :idle and not is_group_held_up(device, leader_of(device, w))
     }
 
-  // Whoever holds a sector holds all of its group's, and has no more waiting to do.
   prove every w in 0..device.writers.size {
     if is_committed(device.writers[w]) { not is_group_held_up(device, leader_of(device, w)) }
+  } by {
+    a_waiting_group_holds_no_sector(device, w)
   }
+}
+
+// So it makes no other writer wait.
+pub proof fn a_waiting_group_holds_no_sector(device: Modeled, writer: Size) {
+  require is_sound(device), writer < device.writers.size
+  claim not (is_group_held_up(device, leader_of(device, writer))
+    and is_committed(device.writers[writer]))
 }

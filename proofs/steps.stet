@@ -108,6 +108,9 @@ pub fn a_writers_move(edit device: Modeled, writer: Size, max_bytes: StepSize) -
     device.writers[writer].copied == min(before.copied + max_bytes, before.bytes.size)
   }
 
+  claim Model.write.calls.size <= if before.stage == :copy_bytes { 1 } else { 0 }
+  claim before Model.write(_, _, bytes) { bytes.size <= max_bytes }
+
   progress = device.advance(writer, max_bytes)
   prove is_in_range(device)
   prove owns_blocks_once(device)
