@@ -96,10 +96,12 @@ test "a group whose commit finds a damaged map entry is given up whole" (seed: u
   for number in [1, 0, 1, 0] { expect device.step_writer(Writer(number)) fails :damaged }
   expect sectors_of(device, [1 - damaged]) == [zero]
 
-  // One writer's next write doesn't make the other forget.
+  // One writer's next write is its own, which its saved commit decides, and the other still fails.
   var other = copy device
-  other.write(Writer(damaged), 2, six)
+  other.begin_write(Writer(damaged), 2, six)
+  for _ in 0..5 { expect other.step_writer(Writer(damaged)) == :working }
   expect other.step_writer(Writer(1 - damaged)) fails :damaged
+  expect sectors_of(Device.recover(other.into_memory()), [2]) == [six]
 
   device.begin_group([
     Part { writer: Writer(0), sector: 2, bytes: six },

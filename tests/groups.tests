@@ -1,5 +1,5 @@
 import random
-import untearable { Device, Error, Part, Writer }
+import untearable { Device, Error, Geometry, Part, Writer }
 import ./helpers { TestDevice, all, all_contents, formatted, four, holding, owns_each_block_once }
 import ./helpers { after_each_cut, payment, run_writer, save_word, seventy }
 
@@ -173,4 +173,28 @@ test "two groups that cross both finish, and their sectors always agree" (seed: 
   }
 
   expect [holding([1, 1, 0, 0]), holding([2, 2, 0, 0])].has(all_contents(device))
+}
+
+test "a group can have every writer, and a cut at any step leaves all of it or none" (seed: u64) {
+  var rng = random.new(seed)
+  writers = rng.between(3, 24)
+  var device = formatted(Geometry { sector_size: 16, sectors: writers, writers })
+  var sectors = List.filled_by(writers, sector => sector)
+  rng.shuffle(edit sectors)
+  (before, after) = (all_contents(device), List.filled_by(writers, sector => all(u8(sector + 1))))
+  device.begin_group(List.filled_by(writers, at => Part {
+    writer: Writer(writers - 1 - at),
+    sector: sectors[at],
+    bytes: after[sectors[at]],
+  }))
+
+  while device.step_writer(Writer(rng.below(writers))) == :working {
+    var memory = copy device.memory
+    memory.cut_power(rng.next())
+    recovered = Device.recover(memory)
+    expect [all_contents(device), after].has(all_contents(recovered))
+    expect [before, after].has(all_contents(device)) and owns_each_block_once(recovered)
+  }
+
+  expect all_contents(device) == after
 }
