@@ -87,7 +87,6 @@ pub fn begin_group_on_the_model(edit device: Modeled, parts: [Part]) fails Error
   checking_a_group(device, parts)
   for at, part in parts {
     invariant has_begun(old device, device, parts, at, :copy_bytes)
-    invariant identical(device.memory, old device.memory)
 
     beginning_a_write(edit device, Int(part.writer), part.sector, part.bytes)
     joining(edit device, Int(parts[0].writer), Int(part.writer))

@@ -122,6 +122,7 @@ pub fn write_group_on_the_model(edit device: Modeled, parts: [Part]) {
   start = copy device
   filling_spares(edit device, parts)
   loop {
+    // Nobody else moves, so the group never comes to wait.
     invariant is_group_on_the_way(start, device, parts)
     decreases work_left(device)
 
