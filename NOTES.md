@@ -21,7 +21,7 @@ A *write* here is a single write or a group.
 - A sector's size is any positive multiple of 8. A device has at least one sector and one writer, and takes at most 2^56 bytes.
 - A cut during a format leaves the earlier device, the new one, or a memory that isn't formatted.
 - A format needn't wipe, so an earlier, larger device's sectors can still be read beyond the new one's end.
-- A device from before there were groups opens, even if it was cut in the middle of a write, and takes groups without reformatting or more memory.
+- A device from before there were groups opens, even if it was cut in the middle of a write, and takes groups without reformatting or more memory. Once it has taken one, the older version may refuse it as `damaged`.
 
 ### Steps
 - Writers and readers aren't threads. The caller chooses who steps next, and one step runs at a time.

@@ -2,6 +2,7 @@ part of device
 
 // Each function here makes one real call on any sound device, and claims what it does. All of them
 // leave the device sound, so the claims hold for any number of writers and readers, in any order.
+// A writer's move only keeps it consistent, and group_steps.stet builds whole steps from those.
 
 spec fn keeps_sectors(before: Modeled, after: Modeled, except: Int?) -> Bool {
   is_in_range(before)
