@@ -1,7 +1,7 @@
 // A translation table from sectors to physical blocks. A write goes to its writer's spare block,
 // which is then swapped with the sector's block, so that the old one is the next spare.
 
-part groups, reading, recovery, writing
+part canceling, groups, reading, recovery, writing
 part proofs/cuts, proofs/formatting, proofs/group_starts, proofs/group_steps, proofs/owners
 part proofs/progress, proofs/recovering, proofs/refusals, proofs/soundness, proofs/steps
 part proofs/whole_groups, proofs/whole_writes

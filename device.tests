@@ -113,3 +113,26 @@ test "a group whose commit finds a damaged map entry is given up whole" (seed: u
   memory.cut_power(seed)
   expect sectors_of(Device.recover(memory), [1 - damaged, 2, 3]) == [zero, six, six]
 }
+
+test "a group with a damaged map entry can be canceled until it has been given up" {
+  geometry = Geometry { sector_size: 16, sectors: 4, writers: 4 }
+  var device = Device.format(SimulatedMemory(geometry.memory_size()), geometry)
+  device.begin_group([
+    Part { writer: Writer(0), sector: 0, bytes: [u8(70); 16] },
+    Part { writer: Writer(1), sector: 1, bytes: [u8(80); 16] },
+  ])
+
+  device.memory.store(device.layout.entry_at(1), 8)
+  for _ in 0..6 { expect device.step_writer(Writer(0)) == :working }
+  var in_time = copy device
+  expect in_time.cancel_write(Writer(0))
+  for number in 0..2 { expect in_time.step_writer(Writer(number)) fails :canceled }
+
+  expect device.step_writer(Writer(0)) fails :damaged
+  before = copy device
+  for number in 0..2 {
+    expect not device.cancel_write(Writer(number)) and device == before
+  }
+
+  for number in 0..2 { expect device.step_writer(Writer(number)) fails :damaged }
+}

@@ -15,6 +15,7 @@ pub type Error =
   | empty_group
   | repeated_writer
   | repeated_sector
+  | canceled
 
 Error is Shown {
   fn text(self) -> Text {
@@ -33,6 +34,7 @@ Error is Shown {
       :empty_group => "a group needs at least one part"
       :repeated_writer => "two parts of the group have the same writer"
       :repeated_sector => "two parts of the group have the same sector"
+      :canceled => "that writer's write was canceled"
     }
   }
 }

@@ -63,12 +63,12 @@ fn Device.step_group(edit self, leader: Size, max_bytes: StepSize) -> Progress f
   }
 
   match @writers[leader].stage {
-    :idle | :failed | :copy_bytes | :note_swap | :save_block | :save_commit => {}
+    :idle | :failed | :canceled | :copy_bytes | :note_swap | :save_block | :save_commit => {}
     :commit => {
       // It takes all of its sectors or none, so it holds nobody up while it waits.
       if @any_member(leader, state => @must_wait(state)) { return :waiting }
       if @any_member(leader, state => @is_damaged(state.sector)) {
-        @give_up(leader)
+        @give_up(leader, :failed)
         fail :damaged
       }
 
@@ -100,14 +100,14 @@ fn Device.advance_followers(edit self, leader: Size) fails Error {
   }
 }
 
-// Nobody has committed yet, so there's nothing to undo in the memory.
-fn Device.give_up(edit self, leader: Size) {
+// Frees a write's writers, none of whom may have a commit in its log.
+fn Device.give_up(edit self, leader: Size, ending: Stage) {
   for follower in copy @writers[leader].followers {
-    @writers[follower].stage = :failed
+    @writers[follower].stage = ending
     @writers[follower].leader = none
   }
 
-  @writers[leader].stage = :failed
+  @writers[leader].stage = ending
   @disband(leader)
 }
 

@@ -14,7 +14,8 @@ type Stage =
   | save_commit
   | flip
   | save_flip
-  | failed  // The commit found a damaged entry. The writer is free, but mustn't say `done`.
+  | failed    // The commit found a damaged entry. The writer is free, but mustn't say `done`.
+  | canceled  // The same, after `cancel_write`.
 
 type WriterState {
   stage: Stage = :idle,
@@ -72,7 +73,8 @@ pub fn Device.begin_write(edit self, writer: Writer, sector: Int, bytes: [u8]) f
 
 // Takes the next step of a writer, or of its whole group. Once that says `done`, the write will
 // outlast any power cut, and further steps do nothing. If the commit finds a sector's map entry
-// damaged, the write is given up, and each step fails until the writer begins another.
+// damaged, the write is given up, and each step fails until the writer begins another. So does each
+// step of a write that was canceled.
 pub fn Device.step_writer(edit self, writer: Writer, max_bytes: StepSize = line_size) -> Progress
     fails Error {
   number = @check_writer(writer)
@@ -89,6 +91,7 @@ inline fn Device.advance(edit self, number: Size, max_bytes: StepSize) -> Progre
   match state.stage {
     :idle => {}
     :failed => fail :damaged
+    :canceled => fail :canceled
     :copy_bytes => {
       end = state.copied + min(max_bytes, state.bytes.size - state.copied)
       @memory.write(@layout.block_at(state.spare) + state.copied, state.bytes[state.copied..end])
@@ -168,5 +171,5 @@ fn Device.check_write(self, writer: Writer, sector: Int, bytes: [u8]) fails Erro
   number = @check_writer(writer)
   _ = @block_of(sector)  // A write to a damaged entry could never finish.
   if bytes.size != @layout.geometry.sector_size { fail :wrong_size }
-  if @writers[number].stage is not :idle | :failed { fail :busy }
+  if @writers[number].stage is not :idle | :failed | :canceled { fail :busy }
 }

@@ -163,11 +163,11 @@ pub fn a_groups_step(edit device: Modeled, leader: Size, max_bytes: StepSize) ->
 
   start = copy device
   match device.writers[leader].stage {
-    :idle | :failed | :copy_bytes | :note_swap | :save_block | :save_commit => {}
+    :idle | :failed | :canceled | :copy_bytes | :note_swap | :save_block | :save_commit => {}
     :commit => {
       if device.any_member(leader, state => device.must_wait(state)) { return :waiting }
       if device.any_member(leader, state => device.is_damaged(state.sector)) {
-        device.give_up(leader)
+        device.give_up(leader, :failed)
         fail Error.damaged
       }
 

@@ -39,7 +39,7 @@ spec fn steps_left(state: WriterState) -> Int {
     :save_commit => 3
     :flip => 2
     :save_flip => 1
-    :idle | :failed => 0
+    :idle | :failed | :canceled => 0
   }
 }
 

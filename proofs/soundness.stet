@@ -124,7 +124,7 @@ spec fn is_log_right(log: LogWords, state: WriterState) -> Bool {
   has_commit =
     spare_in(log) == state.outgoing and is_marked(log.spare.value) == (state.leader is not none)
   match state.stage {
-    :idle | :copy_bytes | :note_swap => is_note_saved(log) and is_uncommitted
+    :idle | :canceled | :copy_bytes | :note_swap => is_note_saved(log) and is_uncommitted
     :save_block => is_noted and is_uncommitted
     :commit => is_noted and is_note_saved(log) and is_uncommitted
     :save_commit => is_noted
@@ -214,7 +214,7 @@ spec fn commits_are_ordered(device: Modeled) -> Bool {
         :save_commit => writers[l].stage == :commit
         :flip => writers[l].stage is :commit | :save_commit | :flip
         :save_flip => writers[l].stage is :flip | :save_flip
-        :idle | :failed => false
+        :idle | :failed | :canceled => false
       }
     }
   }
