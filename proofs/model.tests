@@ -1,5 +1,5 @@
 import random
-import ../device { Device, Part, Writer }
+import ../device { Device, Part, Progress, Writer }
 import ../layout { Geometry, log_incoming_at, log_leader_at, log_sector_at, log_spare_at }
 import ../simulated { SimulatedMemory }
 import ./flat_model { FlatModel, FlatWord }
@@ -58,6 +58,11 @@ fn check_model(model: Model, memory: SimulatedMemory, cut: SimulatedMemory) {
   }
 }
 
+// This is none if the writer's write was canceled.
+fn step<M: Memory>(edit device: Device<M>, writer: Writer, max_bytes: Int) -> Progress? {
+  some(device.step_writer(writer, max_bytes)) catch :canceled { none }
+}
+
 test "the model starts as a real format does, and allows every simulated cut" (seed: u64) {
   var rng = random.new(seed)
   geometry = Geometry {
@@ -72,6 +77,7 @@ test "the model starts as a real format does, and allows every simulated cut" (s
 
   var modeled = Device.recover(Model.formatted(Layout(geometry), leftovers))
   var simulated = Device.format(used, geometry)
+  has_cancels = each(false, true)
   for _ in 0..100 {
     var cut = copy simulated.memory
     cut.cut_power(rng.next())
@@ -85,9 +91,14 @@ test "the model starts as a real format does, and allows every simulated cut" (s
 
     writer = Writer(rng.below(geometry.writers))
     max_bytes = rng.between(1, 32)
-    progress = simulated.step_writer(writer, max_bytes)
-    expect modeled.step_writer(writer, max_bytes) == progress
-    if progress == :done {
+    if has_cancels and rng.below(8) == 0 {
+      expect modeled.cancel_write(writer) == simulated.cancel_write(writer)
+      continue
+    }
+
+    progress = step(edit simulated, writer, max_bytes)
+    expect step(edit modeled, writer, max_bytes) == progress
+    if progress is none | some(:done) {
       sector = rng.below(geometry.sectors)
       bytes = rng.bytes(geometry.sector_size)
       other = Part { writer: Writer(rng.below(geometry.writers)), sector: 0, bytes }

@@ -5,7 +5,12 @@ import ./referee { Referee }
 
 // What's left to begin: each writer's sectors, and the one reader's. They're taken from the end.
 // Each group is its parts' writers and sectors, and can begin whenever its writers are free.
-data Plan { writes: List<List<Int>>, reads: List<Int>, groups: List<List<(Int, Int)>> = [] }
+data Plan {
+  writes: List<List<Int>>,
+  reads: List<Int>,
+  groups: List<List<(Int, Int)>> = [],
+  cancels: Size = 0,
+}
 
 // Tries every order of the plan's steps, and every outcome of a power cut after each step. Orders
 // that lead to the same state are followed once. Returns the number of states.
@@ -18,7 +23,7 @@ fn explore(plan: Plan) -> Size {
       crashed.restart(memory)
     }
 
-    for next in next_states(referee, left) {
+    for next in next_states(referee, left) + after_each_cancel(referee, left) {
       if seen.has(next) { continue }
       seen.add(next)
       to_visit.push(next)
@@ -73,6 +78,19 @@ fn next_states(referee: Referee, plan: Plan) -> List<(Referee, Plan)> {
   states
 }
 
+// These are kept apart from `next_states`, since a cancel mustn't be the only way out of a wait.
+fn after_each_cancel(referee: Referee, plan: Plan) -> List<(Referee, Plan)> {
+  var states = List<(Referee, Plan)>()
+  for writer in 0..plan.writes.size {
+    if plan.cancels == 0 or not referee.is_writing(writer) { continue }
+    var next = copy referee
+    next.cancel_write(writer)
+    states.push((next, Plan { ..plan, cancels: plan.cancels - 1 }))
+  }
+
+  states
+}
+
 test "every order of two writers and a reader, with every power cut" {
   set_time_limit(120s)
   plan = Plan { writes: [[each(0, 1), 0], [each(0, 1), 0]], reads: [each(0, 1), 0] }
@@ -103,6 +121,18 @@ test "every order of two groups whose writers change places, and a reader" {
   expect explore(Plan { writes: [[], []], reads: [1, 0], groups }) > 500
 }
 
+test "every order of a group, single writes and a reader, with a cancel at any point" {
+  set_time_limit(120s)
+  writes: List<List<Int>> = each([[1], [], [0]], [[], [0], [1]])
+  expect explore(Plan { writes, reads: [1], groups: [[(0, 0), (1, 1)]], cancels: 1 }) > 10_000
+}
+
+test "every order of two groups whose writers change places, with either or both canceled" {
+  set_time_limit(120s)
+  groups: List<List<(Int, Int)>> = [[(0, 0), (1, 1)], [(1, 0), (0, 1)]]
+  expect explore(Plan { writes: [[], []], reads: [0], groups, cancels: 2 }) > 1000
+}
+
 // Gives some of the free writers different sectors, in any order. `first` has to be free.
 fn random_parts(referee: Referee, first: Int, bytes: [u8], edit rng: random.Rng) -> List<Part> {
   from bytes
@@ -121,7 +151,7 @@ fn random_parts(referee: Referee, first: Int, bytes: [u8], edit rng: random.Rng)
   })
 }
 
-test "a long random run, with cuts, crashes and cuts during recovery" (seed: u64) {
+test "a long random run, with cancels, cuts, crashes and cuts during recovery" (seed: u64) {
   var rng = random.new(seed)
   geometry = Geometry {
     sector_size: 8 * rng.between(2, 6),
@@ -130,14 +160,16 @@ test "a long random run, with cuts, crashes and cuts during recovery" (seed: u64
   }
 
   readers = rng.between(1, 3)
-  has_groups = each(false, true)
+  (has_groups, has_cancels) = each((false, false), (true, false), (true, true))
   var referee = Referee(geometry, readers)
   for _ in 0..600 {
     sector = rng.below(geometry.sectors)
     max_bytes = rng.between(1, 32)
     writer = rng.below(geometry.writers)
     reader = rng.below(readers)
+    referee.check_free_writers()
     match rng.below(100) {
+      0..=5 if has_cancels => referee.cancel_write(writer)
       0..=69 if referee.is_writing(writer) => _ = referee.step_writer(writer, max_bytes)
       0..=69 if has_groups and rng.below(2) == 0 => {
         bytes = rng.bytes(geometry.sectors * geometry.sector_size)

@@ -190,6 +190,34 @@ test "a group that's stopped is whole or absent, even if its recovery is stopped
   stop_the_payment(with_balances(formatted(four).into_memory()), 0, in_one_call: each(false, true))
 }
 
+test "a cancel that's stopped leaves a write whole or absent, and absent once it has returned" {
+  (parts, steps_to_flip) = each((1, 5), (2, 8))
+  (unpaid, paid) = (holding([100, 50, 0, 0]), holding([70, if parts == 2 { 80 } else { 50 }, 0, 0]))
+  var start = formatted(four)
+
+  // This leaves a follower's mark in the log of the writer who leads next.
+  if each(false, true) { start.write_group(payment().reversed()) }
+
+  var device = Device.recover(Recorder { now: with_balances(start.into_memory()) })
+  device.begin_group(payment()[..parts])
+  for _ in 0..each(0..=steps_to_flip) { _ = device.step_writer(ann) }
+  operations = device.memory.earlier.size
+  expect device.cancel_write(ann)
+
+  cancel = Recorder { now: device.memory.now, earlier: device.memory.earlier[operations..] }
+  for stop in after_each_stop(cancel) {
+    for again in after_each_stop(Device.recover(Recorder { now: stop }).memory) {
+      sectors = lasting_contents(again)
+      expect sectors == paid or sectors == unpaid
+      expect_next_write_to_leave(sectors, again)
+    }
+  }
+
+  for stop in after_each_stop(Recorder { now: device.memory.now }) {
+    expect lasting_contents(stop) == unpaid
+  }
+}
+
 // The version before groups formatted a memory of 255s. It lost power once the commit of writer 1's
 // write of 7 to sector 2 was saved, before its flip. These are the words that it left.
 fn left_by_the_version_before_groups() -> SimulatedMemory {

@@ -14,6 +14,7 @@ pub type Referee {
   sectors: List<List<u8>>,
   writes: List<Write?>,
   reads: List<Read?>,
+  is_canceled: List<Bool>,  // Whether each writer's last write was.
 }
 
 pub fn Referee.new(geometry: Geometry, readers: Size) -> Referee {
@@ -24,6 +25,7 @@ pub fn Referee.new(geometry: Geometry, readers: Size) -> Referee {
     sectors: List.filled(geometry.sectors, List.filled(geometry.sector_size, u8(0))),
     writes: List.filled(geometry.writers, none),
     reads: List.filled(readers, none),
+    is_canceled: List.filled(geometry.writers, false),
   }
 }
 
@@ -33,6 +35,7 @@ pub fn Referee.is_reading(self, reader: Int) -> Bool { @reads[reader] is not non
 pub fn Referee.begin_write(edit self, writer: Int, sector: Int, bytes: [u8]) {
   @device.begin_write(Writer(writer), sector, bytes)
   @writes[writer] = Write { sector, bytes, group: [writer] }
+  @is_canceled[writer] = false
   @check_sectors()
 }
 
@@ -41,6 +44,7 @@ pub fn Referee.begin_group(edit self, parts: [Part]) {
   group = parts.map(part => Int(part.writer))
   for part in parts {
     @writes[Int(part.writer)] = Write { sector: part.sector, bytes: part.bytes, group }
+    @is_canceled[Int(part.writer)] = false
   }
 
   @check_sectors()
@@ -90,6 +94,7 @@ pub fn Referee.write(edit self, writer: Int, sector: Int, bytes: [u8]) {
   }
 
   @sectors[sector] = bytes
+  @is_canceled[writer] = false
   @check_sectors()
 }
 
@@ -99,13 +104,48 @@ pub fn Referee.write_group(edit self, parts: [Part]) {
     return
   }
 
-  for part in parts { @sectors[part.sector] = part.bytes }
+  for part in parts {
+    @sectors[part.sector] = part.bytes
+    @is_canceled[Int(part.writer)] = false
+  }
+
   @check_sectors()
 }
 
 fn Referee.check_refusal(self) {
   expect @writes.any(write => write is not none) or @reads.any(read => read is not none)
   @check_sectors()
+}
+
+// A canceled write is forgotten, so `check_sectors` and `restart` will refuse any sign of it.
+pub fn Referee.cancel_write(edit self, writer: Int) {
+  before = copy @device
+  group: List<Int> = if @writes[writer] is some(write) and not write.is_shown {
+    write.group
+  } else {
+    []
+  }
+
+  expect @device.cancel_write(Writer(writer)) == not group.is_empty()
+  expect not group.is_empty() or @device == before
+  for member in group {
+    expect @device.spare_of(Writer(member)) == before.spare_of(Writer(member))
+    @writes[member] = none
+    @is_canceled[member] = true
+  }
+
+  @check_sectors()
+  @check_free_writers()
+}
+
+pub fn Referee.check_free_writers(edit self) {
+  for writer in 0..@writes.size {
+    if @is_canceled[writer] {
+      expect @device.step_writer(Writer(writer)) fails :canceled
+    } else if not @is_writing(writer) {
+      expect @device.step_writer(Writer(writer)) == :done
+    }
+  }
 }
 
 pub fn Referee.begin_read(edit self, reader: Int, sector: Int) {
@@ -147,6 +187,7 @@ pub fn Referee.restart(edit self, take memory: SimulatedMemory) {
 
   expect owns_each_block_once(@device)
   for edit write in @writes { write = none }
+  @is_canceled.fill(false)
   for edit read in @reads {
     read = none
     _ = @device.add_reader()
