@@ -190,6 +190,7 @@ pub fn recovering_from_a_cut(device: Modeled, left: Model) -> Modeled {
     and is_sound(result)
     and identical(result.layout, device.layout)
     and is_at_rest(result)
+    and every state in result.writers { state.stage == :idle }
   claim succeeds
     and every s in 0..device.memory.map.size { may_hold(device, s, contents(result, s)) }
 

@@ -11,7 +11,7 @@ spec fn fault_in(device: Modeled, parts: [Part], at: Int) -> Error? {
   if not has_writer(device, writer) { return :no_such_writer }
   if not has_sector(device, part.sector) { return :no_such_sector }
   if part.bytes.size != device.layout.geometry.sector_size { return :wrong_size }
-  if device.writers[writer].stage != :idle { return :busy }
+  if not is_free(device.writers[writer]) { return :busy }
   if any i in 0..at { parts[i].writer == part.writer } { return :repeated_writer }
   if any i in 0..at { parts[i].sector == part.sector } { return :repeated_sector }
   none
@@ -55,7 +55,7 @@ spec fn has_begun(start: Modeled, now: Modeled, parts: [Part], count: Int, stage
     })
     and every w in 0..start.writers.size {
       (now.writers[w] == start.writers[w]
-          and (start.writers[w].stage == :idle or new_bytes(now, w) == new_bytes(start, w)))
+          and (is_free(start.writers[w]) or new_bytes(now, w) == new_bytes(start, w)))
         or any i in 0..count { Int(parts[i].writer) == w }
     }
 }

@@ -12,8 +12,8 @@ spec fn moves_only_group(before: Modeled, after: Modeled, leader: Int) -> Bool {
       leader_of(before, w) == leader or after.writers[w] == writers[w]
     })
     and (every w in 0..writers.size {
-      if after.writers[w].stage != :idle {
-        writers[w].stage != :idle
+      if not is_free(after.writers[w]) {
+        not is_free(writers[w])
           and after.writers[w].sector == writers[w].sector
           and after.writers[w].leader == writers[w].leader
           and new_bytes(after, w) == new_bytes(before, w)
@@ -73,6 +73,7 @@ proof fn moves_allow_nothing_more(start: Modeled, now: Modeled, leader: Size, me
 // whole_writes.stet. So it has those of `a_writers_move` or `a_groups_step` too.
 pub fn a_writers_step(edit device: Modeled, writer: Size, max_bytes: StepSize) -> Progress {
   proved require is_sound(device), writer < device.writers.size
+  proved require device.writers[writer].stage != :canceled  // refusals.stet has that case.
   claim same as step_on_the_model
 
   device.step_writer(Writer(writer), max_bytes)
@@ -80,6 +81,7 @@ pub fn a_writers_step(edit device: Modeled, writer: Size, max_bytes: StepSize) -
 
 pub fn step_on_the_model(edit device: Modeled, writer: Size, max_bytes: StepSize) -> Progress {
   proved require is_sound(device), writer < device.writers.size
+  proved require device.writers[writer].stage != :canceled
   claim never panics
   claim terminates
   claim is_sound(device)
@@ -104,7 +106,7 @@ pub fn step_on_the_model(edit device: Modeled, writer: Size, max_bytes: StepSize
 
 pub fn a_groups_step(edit device: Modeled, leader: Size, max_bytes: StepSize) -> Progress {
   proved require is_sound(device), leader < device.writers.size
-  proved require device.writers[leader].leader is none, device.writers[leader].stage != :idle
+  proved require device.writers[leader].leader is none, not is_free(device.writers[leader])
   spec stage = (old device).writers[leader].stage
   claim never panics
   claim terminates
@@ -130,7 +132,8 @@ pub fn a_groups_step(edit device: Modeled, leader: Size, max_bytes: StepSize) ->
       if result == :done {
         device.writers[w].stage == :idle
       } else {
-        Int(device.writers[w].stage) >= Int((old device).writers[w].stage)
+        not is_free(device.writers[w])
+          and Int(device.writers[w].stage) >= Int((old device).writers[w].stage)
       }
     }
   }

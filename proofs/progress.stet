@@ -53,7 +53,7 @@ spec fn work_left(device: Modeled) -> Int {
 }
 
 spec fn is_at_rest(device: Modeled) -> Bool {
-  (every state in device.writers { state.stage == :idle })
+  (every state in device.writers { is_free(state) })
     and every state in device.readers { state.stage != :copying }
 }
 
@@ -65,7 +65,7 @@ pub proof fn there_is_no_deadlock(device: Modeled) {
   claim work_left(device) > 0
   claim (any state in device.readers { state.stage == :copying })
     or any w in 0..device.writers.size {
-      device.writers[w].stage != :idle and not is_group_held_up(device, leader_of(device, w))
+      not is_free(device.writers[w]) and not is_group_held_up(device, leader_of(device, w))
     }
 
   prove every w in 0..device.writers.size {

@@ -33,6 +33,29 @@ pub fn refusing_a_writers_step(edit device: Modeled, writer: Int, max_bytes: Ste
   device.step_writer(Writer(writer), max_bytes)
 }
 
+// So is a step of a writer whose write was canceled.
+pub fn refusing_a_canceled_step(
+  edit device: Modeled,
+  writer: Size,
+  max_bytes: StepSize,
+) -> Progress {
+  proved require is_sound(device),
+    has_writer(device, writer),
+    device.writers[writer].stage == :canceled
+  claim never panics
+  claim fails :canceled, identical(device, old device)
+
+  device.step_writer(Writer(writer), max_bytes)
+}
+
+pub fn refusing_to_cancel_a_write(edit device: Modeled, writer: Int) -> Bool {
+  proved require not has_writer(device, writer)
+  claim never panics
+  claim fails :no_such_writer, identical(device, old device)
+
+  device.cancel_write(Writer(writer))
+}
+
 pub fn refusing_a_read(device: Modeled, sector: Int, edit into: [u8]) {
   proved require is_sound(device), not has_sector(device, sector)
   claim never panics

@@ -37,6 +37,8 @@ spec fn owned(state: WriterState) -> Int {
   if state.stage == :save_flip { state.outgoing } else { state.spare }
 }
 
+spec fn is_free(state: WriterState) -> Bool { state.stage is :idle | :canceled }
+
 spec fn is_committed(state: WriterState) -> Bool {
   state.stage is :save_commit | :flip | :save_flip
 }

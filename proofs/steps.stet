@@ -21,7 +21,7 @@ spec fn keeps_writes(before: Modeled, after: Modeled, mover: Int) -> Bool {
     and identical(before.layout, after.layout)
     and (every w in 0..before.writers.size { w == mover or after.writers[w] == before.writers[w] })
     and every w in 0..before.writers.size {
-      if before.writers[w].stage != :idle and after.writers[w].stage != :idle {
+      if not is_free(before.writers[w]) and not is_free(after.writers[w]) {
         after.writers[w].sector == before.writers[w].sector
           and after.writers[w].leader == before.writers[w].leader
           and new_bytes(after, w) == new_bytes(before, w)
@@ -48,8 +48,7 @@ pub fn beginning_a_write(edit device: Modeled, writer: Size, sector: Size, bytes
   claim never panics
   claim is_sound(device)
   claim succeeds
-    == (old device.writers[writer].stage == :idle
-      and bytes.size == device.layout.geometry.sector_size)
+    == (is_free(old device.writers[writer]) and bytes.size == device.layout.geometry.sector_size)
   claim if fails { identical(device, old device) }
   claim if succeeds {
     device.writers[writer].stage == :copy_bytes
@@ -69,6 +68,7 @@ pub fn beginning_a_write(edit device: Modeled, writer: Size, sector: Size, bytes
 // A single write's step is one of these, and a group's step is one or more.
 pub fn a_writers_move(edit device: Modeled, writer: Size, max_bytes: StepSize) -> Progress {
   proved require is_consistent(device), writer < device.writers.size, has_its_turn(device, writer)
+  proved require device.writers[writer].stage != :canceled
   spec before = old device.writers[writer]
   claim never panics
   claim is_consistent(device)
@@ -126,7 +126,7 @@ pub fn a_writers_move(edit device: Modeled, writer: Size, max_bytes: StepSize) -
 spec fn can_write_at_once(device: Modeled, writer: Int, sector: Int, bytes: [u8]) -> Bool {
   require 0 <= writer < device.writers.size
 
-  device.writers[writer].stage == :idle
+  is_free(device.writers[writer])
     and bytes.size == device.layout.geometry.sector_size
     and not is_pinned(device, device.writers[writer].spare)
     and not is_locked(device, sector)

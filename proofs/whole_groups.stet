@@ -32,7 +32,7 @@ spec fn has_not_happened(before: Modeled, after: Modeled, leader: Int) -> Bool {
 // none. It has happened if its commit was saved, which comes before any of it can be read.
 pub fn recovering_a_group(device: Modeled, left: Model, leader: Size) -> Modeled {
   proved require is_sound(device), preserves(left, device), leader < device.writers.size
-  proved require device.writers[leader].leader is none, device.writers[leader].stage != :idle
+  proved require device.writers[leader].leader is none, not is_free(device.writers[leader])
   claim succeeds and is_sound(result) and identical(result.layout, device.layout)
   claim succeeds and match device.writers[leader].stage {
     :save_commit => has_happened(device, result, leader) or has_not_happened(device, result, leader)
@@ -61,7 +61,7 @@ spec fn holds_parts(start: Modeled, now: Modeled, parts: [Part]) -> Bool {
 spec fn keeps_others(start: Modeled, now: Modeled, parts: [Part]) -> Bool {
   keeps_reads(start, now) and every w in 0..start.writers.size {
     (now.writers[w] == start.writers[w]
-        and (start.writers[w].stage == :idle or new_bytes(now, w) == new_bytes(start, w)))
+        and (is_free(start.writers[w]) or new_bytes(now, w) == new_bytes(start, w)))
       or any part in parts { Int(part.writer) == w }
   }
 }
@@ -73,7 +73,7 @@ spec fn is_group_on_the_way(start: Modeled, now: Modeled, parts: [Part]) -> Bool
     and can_write_group_at_once(start, parts)
     and (every part in parts {
       w = Int(part.writer)
-      now.writers[w].stage is not :idle | :copy_bytes
+      now.writers[w].stage is not :idle | :canceled | :copy_bytes
         and now.writers[w].sector == part.sector
         and new_bytes(now, w) == part.bytes
         and leader_of(now, w) == Int(parts[0].writer)

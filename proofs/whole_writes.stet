@@ -10,9 +10,9 @@ spec fn is_on_the_way(start: Modeled, now: Modeled, writer: Int, sector: Int, by
     and keeps_sectors(start, now, some(sector))
     and keeps_writes(start, now, writer)
     and keeps_reads(start, now)
-    and start.writers[writer].stage == :idle
+    and is_free(start.writers[writer])
     and not is_locked(start, sector)
-    and now.writers[writer].stage != :copy_bytes
+    and now.writers[writer].stage is not :canceled | :copy_bytes
     and now.writers[writer].leader is none
     and now.writers[writer].followers.is_empty()
     and (now.writers[writer].stage == :idle or now.writers[writer].sector == sector)
