@@ -1,0 +1,164 @@
+part of device
+
+// What `cancel_write` does, and what a stop can leave during it or after it.
+
+// Whether a writer has a write under way, whose sectors don't yet read as new.
+spec fn can_cancel(device: Modeled, writer: Int) -> Bool {
+  has_writer(device, writer)
+    and not is_free(device.writers[writer])
+    and device.writers[writer].stage != :save_flip
+}
+
+// No block's bytes, no map entry and no reader has changed.
+spec fn keeps_data(before: Modeled, after: Modeled) -> Bool {
+  is_in_range(before)
+    and is_in_range(after)
+    and keeps_blocks(before.memory, after.memory)
+    and after.readers == before.readers
+    and every s in 0..before.memory.map.size {
+      keeps_word(before.memory.map[s], after.memory.map[s])
+    }
+}
+
+// One group's writers are canceled and have the spares that they had. The others are as they were.
+spec fn cancels_only_group(before: Modeled, after: Modeled, leader: Int) -> Bool {
+  after.writers.size == before.writers.size and every w in 0..before.writers.size {
+    if leader_of(before, w) == leader {
+      after.writers[w].stage == :canceled and owned(after.writers[w]) == owned(before.writers[w])
+    } else {
+      after.writers[w] == before.writers[w]
+    }
+  }
+}
+
+// The real `cancel_write` has all of the next function's claims, as `write` does in
+// whole_writes.stet.
+pub fn canceling_a_write(edit device: Modeled, writer: Size) -> Bool {
+  proved require is_sound(device), writer < device.writers.size
+  claim same as cancel_on_the_model
+
+  device.cancel_write(Writer(writer))
+}
+
+pub fn cancel_on_the_model(edit device: Modeled, writer: Size) -> Bool {
+  proved require is_sound(device), writer < device.writers.size
+  claim never panics
+  claim terminates
+  claim is_sound(device)
+  claim succeeds and result == can_cancel(old device, writer)
+  claim succeeds
+    and if result {
+      cancels_only_group(old device, device, leader_of(old device, writer))
+    } else {
+      identical(device, old device)
+    }
+
+  // It disturbs no sector, no read and no other write's bytes.
+  claim keeps_data(old device, device)
+  claim keeps_sectors(old device, device, none), keeps_reads(old device, device)
+
+  number = device.check_writer(Writer(writer))
+  leader = device.writers[number].leader else number
+  match device.writers[leader].stage {
+    :idle | :failed | :canceled => return false
+    :save_flip => return false
+    :copy_bytes | :note_swap | :save_block | :commit | :save_commit | :flip => {}
+  }
+
+  start = copy device
+  spec followers = start.writers[leader].followers
+  rolling_back(edit device, leader, start, leader)
+  for at in 0..device.writers[leader].followers.size {
+    invariant is_partly_rolled_back(start, device, leader), is_rolled_back(device, leader)
+    invariant every i in 0..at { is_rolled_back(device, followers[i]) }
+
+    rolling_back(edit device, device.writers[leader].followers[at], start, leader)
+  }
+
+  giving_up(edit device, leader)
+  true
+}
+
+spec fn is_rolled_back(device: Modeled, writer: Int) -> Bool {
+  require is_in_range(device), has_writer(device, writer)
+
+  not is_committed(device.writers[writer]) and is_note_saved(device.memory.logs[writer])
+}
+
+// Some of a group's writers have had their commits taken back, and nothing else has changed.
+spec fn is_partly_rolled_back(start: Modeled, now: Modeled, leader: Int) -> Bool {
+  is_consistent(now) and keeps_data(start, now) and every w in 0..start.writers.size {
+    before = start.writers[w]
+    now.writers[w] == before
+      or (leader_of(start, w) == leader
+        and is_committed(before)
+        and now.writers[w] == WriterState { ..before, stage: :commit })
+  }
+}
+
+fn rolling_back(edit device: Modeled, writer: Size, start: Modeled, leader: Size) {
+  proved require is_sound(start),
+    can_cancel(start, leader),
+    is_partly_rolled_back(start, device, leader)
+  proved require writer < start.writers.size, leader_of(start, writer) == leader
+  proved require writer == leader or is_rolled_back(device, leader)
+  claim never panics
+  claim is_partly_rolled_back(start, device, leader), is_rolled_back(device, writer)
+  claim every w in 0..device.writers.size {
+    w == writer or device.writers[w] == (old device).writers[w]
+  }
+
+  prove is_consistent(device)
+  proof a_block_is_at_its_address(device.layout, device.writers[writer].spare)
+  device.roll_back(writer)
+  prove is_in_range(device)
+  prove keeps_data(old device, device)
+  prove owns_blocks_once(device)
+  prove swaps_are_apart(device)
+  prove logs_are_right(device)
+  prove needed_things_are_saved(device)
+  prove copies_are_faithful(device)
+  prove commits_are_ordered(device)
+}
+
+proof fn a_block_is_at_its_address(layout: Layout, block: Size) {
+  require block < layout.geometry.sectors + layout.geometry.writers
+
+  spec at = layout.blocks_at + block * layout.geometry.sector_size
+  claim layout.blocks_at <= at <= layout.size - layout.geometry.sector_size
+  claim (at - layout.blocks_at) / layout.geometry.sector_size == block
+}
+
+fn giving_up(edit device: Modeled, leader: Size) {
+  proved require is_sound(device),
+    leader < device.writers.size,
+    device.writers[leader].leader is none
+  proved require every w in 0..device.writers.size {
+    if leader_of(device, w) == leader { is_rolled_back(device, w) }
+  }
+
+  claim never panics
+  claim terminates
+  claim is_sound(device), cancels_only_group(old device, device, leader)
+  claim identical(device, Device { ..old device, writers: device.writers })
+
+  spec start = device
+  spec followers = start.writers[leader].followers
+  for at, follower in copy device.writers[leader].followers {
+    invariant device.writers.size == start.writers.size
+    invariant every i in 0..at {
+      device.writers[followers[i]]
+        == WriterState { ..start.writers[followers[i]], stage: :canceled, leader: none }
+    }
+
+    invariant every w in 0..start.writers.size {
+      device.writers[w] == start.writers[w] or any i in 0..at { followers[i] == w }
+    }
+
+    device.writers[follower].stage = :canceled
+    device.writers[follower].leader = none
+  }
+
+  device.writers[leader].stage = :canceled
+  device.disband(leader)
+}
