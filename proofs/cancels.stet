@@ -1,6 +1,6 @@
 part of device
 
-// What `cancel_write` does, and what a stop can leave during it or after it.
+// What `cancel_write` does. cancel_stops.stet has what a stop can leave during it or after it.
 
 // Whether a writer has a write under way, whose sectors don't yet read as new.
 spec fn can_cancel(device: Modeled, writer: Int) -> Bool {
@@ -56,6 +56,14 @@ pub fn cancel_on_the_model(edit device: Modeled, writer: Size) -> Bool {
   // It disturbs no sector, no read and no other write's bytes.
   claim keeps_data(old device, device)
   claim keeps_sectors(old device, device, none), keeps_reads(old device, device)
+  claim work_left(device) <= work_left(old device)
+
+  // This is all that a cut or a crash in the middle can find.
+  spec group = leader_of(old device, writer)
+  claim before Model.store(now, _, _) { is_within_a_cancel(old device, now, group) }
+  claim before Model.flush(now, _, _) { is_within_a_cancel(old device, now, group) }
+  claim before Model.fence(now) { is_within_a_cancel(old device, now, group) }
+  claim Model.write never called
 
   number = device.check_writer(Writer(writer))
   leader = device.writers[number].leader else number
@@ -87,13 +95,16 @@ spec fn is_rolled_back(device: Modeled, writer: Int) -> Bool {
 
 // Some of a group's writers have had their commits taken back, and nothing else has changed.
 spec fn is_partly_rolled_back(start: Modeled, now: Modeled, leader: Int) -> Bool {
-  is_consistent(now) and keeps_data(start, now) and every w in 0..start.writers.size {
-    before = start.writers[w]
-    now.writers[w] == before
-      or (leader_of(start, w) == leader
-        and is_committed(before)
-        and now.writers[w] == WriterState { ..before, stage: :commit })
-  }
+  is_consistent(now)
+    and keeps_data(start, now)
+    and is_within_a_cancel(start, now.memory, leader)
+    and every w in 0..start.writers.size {
+      before = start.writers[w]
+      now.writers[w] == before
+        or (leader_of(start, w) == leader
+          and is_committed(before)
+          and now.writers[w] == WriterState { ..before, stage: :commit })
+    }
 }
 
 fn rolling_back(edit device: Modeled, writer: Size, start: Modeled, leader: Size) {
@@ -107,6 +118,10 @@ fn rolling_back(edit device: Modeled, writer: Size, start: Modeled, leader: Size
   claim every w in 0..device.writers.size {
     w == writer or device.writers[w] == (old device).writers[w]
   }
+
+  claim before Model.store(now, _, _) { is_within_a_cancel(start, now, leader) }
+  claim before Model.flush(now, _, _) { is_within_a_cancel(start, now, leader) }
+  claim before Model.fence(now) { is_within_a_cancel(start, now, leader) }
 
   prove is_consistent(device)
   proof a_block_is_at_its_address(device.layout, device.writers[writer].spare)
