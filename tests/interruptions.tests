@@ -133,6 +133,15 @@ test "a single write takes three fences, and a group takes three for each part" 
   expect device.memory.fences == at_first + 9
 }
 
+test "a cancel takes a fence for each part, or two once it has committed" {
+  (steps, fences) = each((0, 2), (6, 2), (7, 4), (8, 4))
+  var device = Device.recover(Recorder { now: formatted(four).into_memory() })
+  device.begin_group(payment())
+  for _ in 0..steps { _ = device.step_writer(ann) }
+  at_first = device.memory.fences
+  expect device.cancel_write(ann) and device.memory.fences == at_first + fences
+}
+
 // Makes the payment on a device whose first two sectors hold 100 and 50, and whose third holds
 // `third`. It's stopped after each operation, and so is each recovery from that.
 fn stop_the_payment(take start: SimulatedMemory, third: u8, in_one_call: Bool) {
