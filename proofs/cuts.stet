@@ -95,6 +95,22 @@ pub fn watching_a_step(edit device: Modeled, writer: Size, max_bytes: StepSize) 
 pub proof fn a_cut_is_recoverable(device: Modeled, now: Model, cut: Model) {
   require is_consistent(device), is_within_a_step(device, now), could_leave(now, cut)
   claim is_recoverable(cut), preserves(cut, device)
+
+  prove is_recoverable(cut)
+
+  // Recovery finishes every write that must happen, and only those that may or whose flip was lost.
+  prove every w in 0..device.writers.size {
+    if is_pending(cut, w) and is_backed(cut, w) {
+      may_happen(device, w) or device.writers[w].stage == :save_flip
+    } else {
+      not must_happen(device, w)
+    }
+  }
+
+  // A commit that's in doubt is settled by the leader's word.
+  prove every l in 0..device.writers.size {
+    if device.writers[l].stage == :save_commit { decides(cut, device, l, is_pending(cut, l)) }
+  }
 }
 
 // The program may die while the power stays on.
