@@ -56,10 +56,10 @@ pub proof fn stopping_partway_is_safe(start: Modeled, now: Modeled, leader: Size
 
   moves_allow_nothing_more(start, now, leader, memory)
 
-  // The same goes for whatever a cut makes of that memory.
   prove every cut: Model {
     if could_leave(memory, cut) { preserves(cut, start) }
   } by {
+    // The same goes for whatever a cut makes of that memory.
     moves_allow_nothing_more(start, now, leader, cut)
   }
 }
