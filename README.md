@@ -90,32 +90,37 @@ A cancel saves what each writer has stored, and takes back any commit by storing
 A device from before there were groups needs no conversion. But once it has taken a group, an older version of this package may refuse it as `damaged`.
 
 ## What's proved
-The proofs run the real code on a model of the memory, for any geometry, any number of readers, any groups among the single writes, and any order of steps and cancels. A *stop* is a power cut, or a crash of the program with the power still on. It may come between any two operations on the memory, even inside a step or a call.
+The proofs run the real code on a model of the memory, for any geometry, any number of readers, and any order of writes, groups, steps and cancels.
+
+A *write* here is a single write or a group. A *stop* is a power cut, or a crash of the program with the power still on. It may come at any time once the device is formatted, even inside a step or a call. A write is *swapping* its sectors from its commit until it's done or canceled.
 
 | What | Where, in proofs/ |
 |-|-|
-| After a stop, recovery ends and succeeds. Each sector is entirely as it read before, or entirely what a writer had committed to it, and is the new one if that commit was saved and no cancel had begun to take it back. That's still so if recovery is itself stopped, any number of times. In a group, the commit that counts is the leader's. | cuts, recovering, group_steps |
-| After any such stops, a group has happened in all of its sectors or in none. Unless it's canceled, it has happened if its commit was saved, which is before any of it can be read. | whole_groups |
-| A sector changes only at a writer's flip, to exactly the bytes that it was given. A write isn't done until its flip is saved, so a stop can't undo one that's done. | steps |
-| All of a group's sectors change in the same step. Its writers are busy until it's saved or canceled, and are freed together. A step copies no more than `max_bytes`. | group_steps |
-| `write` ends, and once it has returned no cut can take it back. Given a real writer and sector, it's refused only if the size is wrong, the writer is busy, a reader is copying its spare or another writer is swapping that sector. It then changes nothing. | whole_writes |
-| `write_group` ends, and once it has returned no cut can take back any part. In either form, a group is refused if it's empty, or else with the first fault of its parts. One that has no fault is refused only by `write_group`, and only if it would wait. A refusal changes nothing. | group_starts, whole_groups |
-| `cancel_write` ends, and says yes just when the writer has a write under way that hasn't been flipped. All of that group's writers are then free, with the spares that they had, and no sector, read or other write has changed. If it says no, nothing has changed. A canceled writer's step fails with `canceled` and changes nothing. | cancels, refusals |
-| After a cancel has said yes, no stop brings back any of the write. A stop in the middle of one leaves the write whole or absent, and every other write as safe as it was. | cancel_stops |
-| A single write's step says `waiting` just when a reader is copying its spare or another writer is swapping its sector. A group's says it only when that's so of one of its parts, and it then holds no sector. A step that waits changes nothing, and a reader never waits. | steps, group_steps, progress |
-| Until everyone has finished, someone can move, and each move leaves less to do. So they all finish if they keep stepping, once no more writes or reads are begun. | steps, group_steps, progress |
-| A block doesn't change while a reader is copying it. The reader gets its whole sector as it was when it began, and canceling lets the block go. | steps |
+| After a stop, recovery succeeds, and each sector is entirely as it read before or entirely what a write under way had committed to it. That's still so if recovery is itself stopped, any number of times. | cuts, recovering, group_steps |
+| After any such stops, a group has happened in all of its sectors or in none. | whole_groups |
+| Once a write can be read, no stop can take it back. That includes one that's done, and a `write` or `write_group` that has succeeded. | steps, whole_groups, whole_writes |
+| All of a write's sectors change in one step, to exactly the bytes that it was given. Nothing else changes a sector of a running device. | steps, group_steps |
+| A group's writers are busy until it's done or canceled, and are freed together. | group_steps, cancels |
+| A step copies no more than `max_bytes`. | steps, group_steps |
+| A call that names a writer, reader or sector that doesn't exist is refused, and changes nothing. | refusals, owners, group_starts |
+| Otherwise a write is refused just when its bytes are the wrong size, a writer is busy, or it's a group that's empty or repeats a writer or a sector. `write` and `write_group` are also refused if they would have to wait, so they always return. A refusal changes nothing, and a group's names its first fault. | steps, whole_writes, group_starts, whole_groups |
+| `cancel_write` always returns. It says yes just when the writer has a write under way whose sectors don't yet read as new. If it says no, nothing has changed. | cancels |
+| A cancel frees all of the write's writers, with the spares that they had, and changes no sector, read or other write. Their steps then fail with `canceled`, and change nothing. | cancels, refusals |
+| After a cancel has said yes, no stop brings back any of the write. A stop in the middle of a cancel leaves the write whole or absent, and every other write as safe as it was. | cancel_stops |
+| A write waits only while a reader is copying one of its spares, or another write is swapping one of its sectors. It then changes nothing, and holds nobody up. A reader never waits. | steps, group_steps, progress |
+| There's no deadlock. Once no more writes or reads are begun, everyone finishes if they all keep stepping. | steps, group_steps, progress |
+| A block doesn't change while a reader is copying it. The reader gets its whole sector as it was at `begin_read`, and `cancel_read` lets the block go. | steps |
 | `read` gives the sector as it is now. | steps |
-| A call that names a writer, reader or sector that doesn't exist is refused, and changes nothing. | refusals, owners |
-| After recovery, and after each step, `block_of` and `spare_of` between them name every block exactly once. | owners |
-| Recovery loads and flushes nothing but the header, the logs and the map entries that the logs name, and touches no block. It makes at most one store for each writer, and only to flip such an entry or to take back a marked commit in that writer's log. | recovering |
-| `format` accepts exactly the geometries that are valid and fit. Whatever the memory held, it leaves a saved device of zeros, which is where the other proofs start, with anything at all in the logs' fourth words. A cut during it leaves what was there, the new device, or a memory that isn't formatted. | formatting |
+| After recovery, and after each step, every block is either mapped to one sector or is one writer's spare, as `block_of` and `spare_of` report. | owners |
+| Recovery touches only the header, the logs and the map entries that the logs name. It stores no more words than there are writers, and only to finish a write or to drop part of a group that wasn't committed. | recovering |
+| `format` accepts exactly the geometries that are valid and fit. Whatever the memory held, it leaves a saved device of zeros. A power cut during it leaves what was there, the new device, or a memory that isn't formatted. | formatting |
 
 ### Where the proofs stop
 - They assume two models of the memory, and what a cut can leave in each: flat_model.stet for `format`, and model.stet for the rest. They say nothing about your own `Memory`, or about one that's damaged.
-- Each claim is about one call or one stop. They chain, since each leaves what the next requires: `is_sound` of a running device, and `is_safe` of a stopped one's memory. A group's step is several moves of single writers, and `is_consistent` holds between those.
-- `write`, `cancel_write`, `recover`, `format` and the calls that begin, step and write a group are generic, so their loops can't have invariants about a model. Each has a copy that does, such as `write_on_the_model`, and is proved to give the same result by the same stores, writes, flushes and fences. If you change one, change its copy too, or that proof fails.
-- Writers don't queue. One can be held up for as long as others keep beginning writes to its sector, and you step it only while they're swapping.
+- A write may never finish while others keep beginning writes to its sectors, since writers don't queue. A group needs all of its sectors free at once, so it can be held up however often you step it.
+- `done` is about the writer, and not about one write. A write that was lost or canceled stays so, though its writer says `done` after a recovery, or after finishing another write.
+- Each claim is about one call or one stop. They cover a whole run because each leaves what the next requires: `is_sound` for a running device, `is_consistent` inside a group's step, and `is_safe` for a stopped device's memory.
+- `write`, `write_group`, `begin_group`, `step_writer`, `cancel_write`, `recover` and `format` are proved through copies, such as `write_on_the_model`. Each is proved to give the same result as its copy, by the same stores, writes, flushes and fences. If you change one, change its copy too, or that proof fails.
 
 ## What's only tested
 - `SimulatedMemory`, and that both models allow whatever it does.
