@@ -1,5 +1,6 @@
 // The device locks no sector for a payment, so README.md has to tell the caller to.
 
+import random
 import untearable { Geometry, Part, Writer }
 import ./helpers { TestDevice, contents, formatted, run_writer }
 
@@ -47,4 +48,41 @@ test "README.md warns of both beside its payment" {
   from_payment = readme.cut_bytes("device.write_group(").1 else panic("it shows no payment")
   (beside, _) = from_payment.cut_bytes("\n## ")
   expect beside.contains(each("commits last wins", "keep other writes off", "late cancel"))
+}
+
+data Payment { writers: [Int; 2], accounts: [Int; 2], amount: u64 }
+
+test "a caller that holds a payment's sectors and writers until it ends has exact books" (
+  seed: u64,
+) {
+  var rng = random.new(seed), device = ledger(), books = balances(device), held = List<Payment>()
+  for _ in 0..1000 {
+    accounts = [rng.below(4), rng.below(4)]
+    writers = [rng.below(4), rng.below(4)]
+    is_held = held.any(other => {
+      accounts.any(n => other.accounts.has(n)) or writers.any(n => other.writers.has(n))
+    })
+
+    if not is_held and accounts[0] != accounts[1] and writers[0] != writers[1] {
+      amount = u64(rng.between(0, Int(books[accounts[0]])))
+      begin_payment(edit device, writers, accounts, amount)
+      held.push(Payment { writers, accounts, amount })
+    }
+
+    rng.shuffle(edit held)
+    payment = held.pop() else continue
+    writer = Writer(payment.writers[rng.below(2)])
+    if rng.below(20) == 0 and device.cancel_write(writer) { continue }
+    if device.step_writer(writer) == :done {
+      books[payment.accounts[0]] -= payment.amount
+      books[payment.accounts[1]] += payment.amount
+    } else {
+      held.push(payment)
+    }
+
+    expect balances(device).sum() == 500
+    for account, balance in balances(device) {
+      expect balance == books[account] or held.any(other => other.accounts.has(account))
+    }
+  }
 }
