@@ -36,12 +36,17 @@ fn main() {
   device.write(Writer(0), 3, u64(500).le_bytes())
 
   // Move 300 from account 3 to account 9. No power cut can leave one change without the other.
+  // Nothing else may write to either account, from reading the balances until this returns.
   device.write_group([
     Part { writer: Writer(0), sector: 3, bytes: u64(200).le_bytes() },
     Part { writer: Writer(1), sector: 9, bytes: u64(300).le_bytes() },
   ])
 }
 ```
+
+**The device doesn't lock a payment's sectors, so you have to.** Of two writes that share a sector, the one that commits last wins it, and both say `done`. So two overlapping payments of 300 from an account of 500 both go through, and leave 800 in all. You must keep other writes off a payment's sectors, from reading the balances until the payment is done or canceled. That includes writes that were begun earlier, so let those end before you read.
+
+**Steps and cancels go to whichever write has that writer now.** If your payment has ended and its writer has begun another, a late cancel can drop someone else's payment, and a late step moves theirs and reports on it. So keep a payment's writers to yourself until you've seen it done or canceled, and don't step or cancel it after that, as from a timeout.
 
 demo/main.stet cuts the power at each step of a payment, within one sector and then as a group, and shows a slow reader holding a writer up. Build it with `stet build demo/main.stet -o tmp/demo`.
 
@@ -58,7 +63,7 @@ demo/main.stet cuts the power at each step of a payment, within one sector and t
 | `add_reader()`, `begin_read(reader, sector)`, `step_reader(reader)`, `bytes_read(reader)`, `cancel_read(reader)` | Read in steps. You get the sector as it was at `begin_read`. |
 | `block_of(sector)`, `spare_of(writer)`, `geometry()`, `into_memory()` | Look at the table, or take the memory back. |
 
-You choose who steps next, and a step copies at most `max_bytes`, which is 64 by default. Readers never wait. A writer waits while a reader is still copying its spare, or while another writer is swapping the same sector. `write` fails with `would_wait` instead. A group waits for the same reasons, at any of its parts, and holds nobody up meanwhile.
+You choose who steps next, and a step copies at most `max_bytes`, which is 64 by default. Readers never wait. A writer waits while a reader is still copying its spare, or while another writer is swapping the same sector. `write` fails with `would_wait` instead. A group waits for the same reasons, at any of its parts, and holds nobody up meanwhile. Waiting isn't a lock: a write that has waited for another goes on to overwrite it.
 
 All of a group's sectors change in one step. But each read is of one sector, so to see several as they were at one moment, read them or begin their reads with no write or writer's step in between.
 
