@@ -1,7 +1,7 @@
 # Notes
 
 ## Open questions about the spec
-- **Should a write be cancelable in its very last step?** The ticket lets a caller cancel any write that isn't done. But a write's sectors read as new one step before `done`, and undoing it then would break rules 3 and 9. The device can't tell whether anyone has looked, since `read` leaves no trace. So for that one step, canceling says no and changes nothing, and the next step says `done`.
+None.
 
 ## Rules that must always hold
 A *write* here is a single write or a group.
@@ -31,7 +31,7 @@ A *write* here is a single write or a group.
 - A single write takes six steps after it has copied its bytes, and three fences.
 - A write that's cut off before `done` may come back as old or as new. Recovery finishes it if its commit was saved, and no cancel had begun to take that back.
 - Of two writes that share a sector and overlap in time, the one that commits last wins it.
-- Writers don't queue, so one that's waiting can be overtaken by later writes to its sector, for as long as they go on.
+- Writers don't queue, so one that's waiting can be overtaken by later writes to its sector, for as long as they go on. That's so for a group too, however often it's stepped.
 - A caller starts afresh after a recovery, and nothing stops one that doesn't. Readers aren't saved, and an old `Reader` can name a new one. A writer whose write was lost says `done`.
 
 ### Groups
@@ -43,7 +43,7 @@ A *write* here is a single write or a group.
 - A refused group changes nothing, and makes no writer busy.
 
 ### Canceling
-- A write can be canceled from when it's begun until its sectors read as new, even if its commit was saved. Naming any writer of a group cancels the whole group. It's one call, which never waits, and says whether it canceled anything.
+- A write can be canceled from when it's begun until its sectors read as new, even if its commit was saved. They do one step before `done`, and undoing it then would break rules 3 and 9. Naming any writer of a group cancels the whole group. It's one call, which never waits, and says whether it canceled anything.
 - A canceled write's sectors are as they'd be without it. Its writers are free at once, and keep their spares.
 - Each of those writers' steps fails as `canceled` until that writer begins another write, in one call or in steps. A refused write doesn't end that, but a recovery does.
 - A call that cancels nothing changes nothing, and isn't an error. That's so for a writer with nothing to do, and for one whose write already reads as new, was already canceled or was given up as damaged. A writer that doesn't exist is refused.
@@ -52,4 +52,5 @@ A *write* here is a single write or a group.
 ### Damage
 - Damage needn't be survived, and there are no checksums. One flipped bit in a map entry or a log's spare can give one block two owners, and one in the header's first word makes the device look unformatted.
 - A number that's out of range in the header, a log or a map entry is reported as `damaged`, and so are two logs with one spare. A header that describes more than the memory holds gives `too_small`. Other corruption isn't noticed.
+- Only a format mends damage, and that loses every sector.
 - A damaged map entry fails only the reads of its own sector, and the writes that name it. A write that finds one at its commit is given up whole, and none of its sectors changes. Its writers are free, and each one's steps fail until it begins another write.

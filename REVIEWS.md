@@ -27,12 +27,12 @@ All of it ran in a separate program that added the package as README.md says.
 | 8,192 | 0.09 s | 0.15 s | 101 s |
 | 16,384 | 0.5 s | 0.7 s | 358 s |
 
-### For the owner to decide
+### Questions that the owner has since settled as built
 README.md or NOTES.md names each of these gaps, so I don't count them as bugs. I saw each one happen.
 
-1. **Should a group be able to starve when it gets a fair turn?** Four writers keep rewriting sectors 0 and 1, two for each, having started two rounds apart. A payment to both sectors is stepped once in each round, as they are. It wasn't done after 100,000 rounds, though with three such writers it took 13. Two writers whose swaps overlap also kept it waiting for 70,000 steps out of 70,000, when it was stepped after every one of theirs. You settled that writers don't queue before there were groups, when stepping a writer that often always got it through.
-2. **Is it all right that a write can't be canceled in its last step?** This is the open question in NOTES.md. After nine of the payment's ten steps it isn't done, so the ticket would let it be canceled. The call says no, and the sectors hold 70 and 80.
-3. **Is it all right that `done` doesn't say which write is done?** Cancel the payment, and have writer 0 write sector 3 in one call. Whoever was stepping the payment by writer 0 is then told `done`, without ever seeing `canceled`, though the payment never happened. The ticket asks for this.
+1. **Should a group be able to starve when it gets a fair turn?** *Yes: writers don't queue.* Four writers keep rewriting sectors 0 and 1, two for each, having started two rounds apart. A payment to both sectors is stepped once in each round, as they are. It wasn't done after 100,000 rounds, though with three such writers it took 13. Two writers whose swaps overlap also kept it waiting for 70,000 steps out of 70,000, when it was stepped after every one of theirs. You settled that writers don't queue before there were groups, when stepping a writer that often always got it through.
+2. **Is it all right that a write can't be canceled in its last step?** *Yes: its sectors already read as new.* After nine of the payment's ten steps it isn't done, so the ticket would let it be canceled. The call says no, and the sectors hold 70 and 80.
+3. **Is it all right that `done` doesn't say which write is done?** *Yes: it's about a writer.* Cancel the payment, and have writer 0 write sector 3 in one call. Whoever was stepping the payment by writer 0 is then told `done`, without ever seeing `canceled`, though the payment never happened. The ticket asks for this.
 
 You've settled these before, and they're unchanged:
 - After a recovery, the writer of a lost payment says `done`. An old `Reader` of sector 0 got the bytes of a new reader's sector 3.
@@ -86,9 +86,9 @@ I looked where that review didn't, from a separate program made by `stet build`.
 
 With 65,536 parts, one step that said `waiting` took 12 s.
 
-### For the owner to decide
+### Questions that the owner has since settled as built
 These follow from rules in NOTES.md, so I don't count them as bugs. I saw each one happen.
 
-1. **Should two payments from one account be able to overlap with no warning?** Sector 0 holds 500. Read the balances and begin a group that pays 300 to sector 1. Before stepping it, do the same for sector 2 with two other writers. Both say `done`, and the sectors hold 200, 300 and 300, so 500 has become 800. NOTES.md says that the last to commit wins, which leaves the locking to the caller. But README.md shows a payment and never says so, and its "a writer waits … while another writer is swapping the same sector" could be taken for a lock. By the same rule, a write begun earlier and stepped later overwrote a `write` that had already returned.
-2. **Should a late cancel be able to hit someone else's payment?** A payment by writers 0 and 1 finishes, and another begins with writers 2 and 1. The first one's timeout then cancels writer 1. That says yes, though the first payment stands, and it's the second that's dropped. The ticket asks for canceling by writer, so this goes with question 3 above.
-3. **Should there be a way to mend damage?** With a number out of range in its map entry, a sector can't be written again, even after a recovery. With one in the log of a writer that has never written, the whole device won't open. The only call that helps is `format`, which loses every sector.
+1. **Should two payments from one account be able to overlap with no warning?** *They can overlap, and README.md now warns of it.* Sector 0 holds 500. Read the balances and begin a group that pays 300 to sector 1. Before stepping it, do the same for sector 2 with two other writers. Both say `done`, and the sectors hold 200, 300 and 300, so 500 has become 800. NOTES.md says that the last to commit wins, which leaves the locking to the caller. But README.md shows a payment and never says so, and its "a writer waits … while another writer is swapping the same sector" could be taken for a lock. By the same rule, a write begun earlier and stepped later overwrote a `write` that had already returned.
+2. **Should a late cancel be able to hit someone else's payment?** *Yes: a cancel is about a writer, as README.md now warns.* A payment by writers 0 and 1 finishes, and another begins with writers 2 and 1. The first one's timeout then cancels writer 1. That says yes, though the first payment stands, and it's the second that's dropped. The ticket asks for canceling by writer, so this goes with question 3 above.
+3. **Should there be a way to mend damage?** *Only a format does.* With a number out of range in its map entry, a sector can't be written again, even after a recovery. With one in the log of a writer that has never written, the whole device won't open. The only call that helps is `format`, which loses every sector.
