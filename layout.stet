@@ -31,10 +31,21 @@ pub const follower_mark: u64 = 0x47 << 56
 pub data Geometry { sector_size: Int, sectors: Int, writers: Int }
 
 // How many physical blocks there are.
-pub fn Geometry.blocks(self) -> Int { @sectors + @writers }
+pub fn Geometry.blocks(self) -> Int {
+  claim never panics
+  claim succeeds == is_possible(self)
+  claim if succeeds { result == @sectors + @writers }
+
+  @sectors + @writers
+}
 
 // How many bytes of memory the device needs.
-pub fn Geometry.memory_size(self) -> Size fails Error { Layout(self).size }
+pub fn Geometry.memory_size(self) -> Size fails Error {
+  claim never panics
+  claim if is_possible(self) { succeeds } else { fails :bad_geometry }
+
+  Layout(self).size
+}
 
 pub type Layout {
   pub readonly geometry: Geometry,
