@@ -53,6 +53,7 @@ demo/main.stet cuts the power at each step of a payment, within one sector and t
 ## Calls
 | Call | What it does |
 |-|-|
+| `geometry.memory_size()`, `geometry.blocks()` | Say how many bytes and physical blocks a device needs. Both fail with `bad_geometry` if no device can have that shape. |
 | `Device.format(memory, geometry)` | Makes a device of zeros, in place of any earlier one. It doesn't wipe the bytes that the new device has no use for. |
 | `Device.recover(memory)` | Opens a device, however it was left. `is_formatted(memory)` says whether there is one, going by the first word alone. |
 | `write(writer, sector, bytes)`, `read(sector, edit bytes)` | Write or read a sector in one call. |
@@ -118,6 +119,7 @@ A *write* here is a single write or a group. A *stop* is a power cut, or a crash
 | `read` gives the sector as it is now. | steps |
 | After recovery, and after each step, every block is either mapped to one sector or is one writer's spare, as `block_of` and `spare_of` report. | owners |
 | Recovery touches only the header, the logs and the map entries that the logs name. It stores no more words than there are writers, and only to finish a write or to drop part of a group that wasn't committed. | recovering |
+| `memory_size` and `blocks` never panic, whatever the numbers. Both refuse exactly the geometries that aren't valid, as `bad_geometry`. | ../layout.stet |
 | `format` accepts exactly the geometries that are valid and fit. Whatever the memory held, it leaves a saved device of zeros. A power cut during it leaves what was there, the new device, or a memory that isn't formatted. | formatting |
 
 ### Where the proofs stop
@@ -132,7 +134,7 @@ A *write* here is a single write or a group. A *stop* is a power cut, or a crash
 - A crash in the middle of `format` with the power still on, and opening a device whose format was cut off after its last store.
 - The refusals of damaged headers, logs and map entries, that a damaged entry stops no write that doesn't name its sector, and that a group that finds one is given up whole, and then has nothing to cancel. There are no checksums, so damage that leaves a number in range usually goes unnoticed, and can give or overwrite the wrong sector.
 - That recovery's own time and memory don't grow with the number of sectors or their size.
-- Which error a refusal gives, unless it's a group's, or is for a writer, reader or sector that doesn't exist.
+- Which error a refusal gives, unless it's a group's or a geometry's, or is for a writer, reader or sector that doesn't exist.
 - That a device left by the version before groups opens and takes them, and how many fences a write or a cancel takes.
 
 The tests also try every order of steps, with every outcome of a cut after each one, for two or three writers and a reader, for a group among single writes, and for two groups that share their sectors. They do so with a cancel at any point too, for a group among single writes and for two groups that share their writers.

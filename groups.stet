@@ -90,7 +90,7 @@ fn Device.any_member(self, leader: Size, test: fn(WriterState) -> Bool) -> Bool 
 }
 
 fn Device.is_damaged(self, sector: Int) -> Bool {
-  @memory.load(@layout.entry_at(sector)) >= u64(@layout.geometry.blocks())
+  @memory.load(@layout.entry_at(sector)) >= u64(@layout.blocks())
 }
 
 // None of them will wait, since the group has its sectors, and they're all different.

@@ -31,12 +31,15 @@ pub const follower_mark: u64 = 0x47 << 56
 pub data Geometry { sector_size: Int, sectors: Int, writers: Int }
 
 // How many physical blocks there are.
-pub fn Geometry.blocks(self) -> Int {
+pub fn Geometry.blocks(self) -> Int fails Error {
   claim never panics
-  claim succeeds == is_possible(self)
-  claim if succeeds { result == @sectors + @writers }
+  claim if is_possible(self) {
+    succeeds and result == @sectors + @writers
+  } else {
+    fails :bad_geometry
+  }
 
-  @sectors + @writers
+  Layout(self).blocks()
 }
 
 // How many bytes of memory the device needs.
@@ -80,7 +83,7 @@ pub fn Layout.new(geometry: Geometry) -> Layout fails Error {
 
   map_at = end_of(line_size, writers, line_size)
   blocks_at = end_of(map_at, sectors, word_size).round_up(line_size)
-  Layout { geometry, map_at, blocks_at, size: end_of(blocks_at, geometry.blocks(), sector_size) }
+  Layout { geometry, map_at, blocks_at, size: end_of(blocks_at, sectors + writers, sector_size) }
 }
 
 fn end_of(start: Size, count: Int, item_size: Int) -> Size fails Error {
@@ -93,6 +96,7 @@ pub fn log_incoming_at(writer: Int) -> Int { log_sector_at(writer) + word_size }
 pub fn log_spare_at(writer: Int) -> Int { log_sector_at(writer) + 2 * word_size }
 pub fn log_leader_at(writer: Int) -> Int { log_sector_at(writer) + 3 * word_size }
 
+pub fn Layout.blocks(self) -> Int { @geometry.sectors + @geometry.writers }
 pub fn Layout.entry_at(self, sector: Int) -> Int { @map_at + sector * word_size }
 pub fn Layout.block_at(self, block: Int) -> Int { @blocks_at + block * @geometry.sector_size }
 

@@ -60,12 +60,10 @@ test "a header with an impossible field is damaged" {
   expect Layout.load(memory) fails :damaged
 }
 
-fn count_blocks(geometry: Geometry) -> Int fails Error { geometry.blocks() }
-
 test "a geometry's blocks are counted only if it's possible" {
   expect Geometry { sector_size: 512, sectors: 1000, writers: 2 }.blocks() == 1002
 
   (sector_size, sectors, writers) =
     each((8, Int.max_value(), 1), (8, Int.min_value(), -1), (8, 0, 1), (12, 4, 2))
-  expect count_blocks(Geometry { sector_size, sectors, writers }) fails :bad_geometry
+  expect Geometry { sector_size, sectors, writers }.blocks() fails :bad_geometry
 }

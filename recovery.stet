@@ -13,7 +13,7 @@ fn SwapLog.has_own_commit(self) -> Bool { @leader is none and @spare != @incomin
 // entry that each log names. If the power is cut during this, call it again.
 pub fn Device.recover(take memory: M) -> Device<M> fails Error {
   layout = Layout.load(memory)
-  logs = load_logs(memory, layout.geometry)
+  logs = load_logs(memory, layout)
 
   // If the program died and the power stayed on, what it had stored may not be saved yet.
   save(edit memory, 0, layout.entry_at(0))
@@ -27,17 +27,17 @@ pub fn Device.recover(take memory: M) -> Device<M> fails Error {
   Device { memory, layout, writers }
 }
 
-fn load_logs<M: Memory>(memory: M, geometry: Geometry) -> List<SwapLog> fails Error {
+fn load_logs<M: Memory>(memory: M, layout: Layout) -> List<SwapLog> fails Error {
   var logs = List<SwapLog>(), spares = Set<Int>()
-  for writer in 0..geometry.writers {
+  for writer in 0..layout.geometry.writers {
     invariant logs.size == writer
     invariant every spare in spares {
       any log in logs { log.spare == spare }
     }
 
-    invariant every w in 0..writer { load_log(memory, geometry, w) returns log and logs[w] == log }
+    invariant every w in 0..writer { load_log(memory, layout, w) returns log and logs[w] == log }
 
-    log = load_log(memory, geometry, writer)
+    log = load_log(memory, layout, writer)
     if spares.has(log.spare) { fail :damaged }
     spares.add(log.spare)
     logs.push(log)
@@ -46,15 +46,15 @@ fn load_logs<M: Memory>(memory: M, geometry: Geometry) -> List<SwapLog> fails Er
   logs
 }
 
-fn load_log<M: Memory>(memory: M, geometry: Geometry, writer: Size) -> SwapLog fails Error {
+fn load_log<M: Memory>(memory: M, layout: Layout, writer: Size) -> SwapLog fails Error {
   spare = memory.load(log_spare_at(writer))
   is_follower = spare >= follower_mark
   SwapLog {
-    sector: load_below(memory, log_sector_at(writer), geometry.sectors),
-    incoming: load_below(memory, log_incoming_at(writer), geometry.blocks()),
-    spare: check_below(if is_follower { spare - follower_mark } else { spare }, geometry.blocks()),
+    sector: load_below(memory, log_sector_at(writer), layout.geometry.sectors),
+    incoming: load_below(memory, log_incoming_at(writer), layout.blocks()),
+    spare: check_below(if is_follower { spare - follower_mark } else { spare }, layout.blocks()),
     leader: if is_follower {
-      load_below(memory, log_leader_at(writer), geometry.writers)
+      load_below(memory, log_leader_at(writer), layout.geometry.writers)
     } else {
       none
     },

@@ -111,7 +111,7 @@ inline fn Device.advance(edit self, number: Size, max_bytes: StepSize) -> Progre
     }
     :commit => {
       entry_at = @layout.entry_at(state.sector)
-      state.outgoing = load_below(@memory, entry_at, @layout.geometry.blocks()) catch e {
+      state.outgoing = load_below(@memory, entry_at, @layout.blocks()) catch e {
         state.stage = :failed
         fail e
       }

@@ -191,7 +191,7 @@ fn loading_new_logs(memory: FlatModel, layout: Layout) -> List<SwapLog> {
   claim succeeds
     and every w, log in result { log.sector == 0 and log.spare == layout.geometry.sectors + w }
 
-  load_logs(memory, layout.geometry)
+  load_logs(memory, layout)
 }
 
 fn settling_no_swap(edit memory: FlatModel, layout: Layout, logs: [SwapLog], writer: Size) -> Size {

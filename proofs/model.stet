@@ -172,11 +172,7 @@ pub fn Model.formatted(layout: Layout, leftovers: [u64]) -> Model {
       LogWords { sector: saved_word(0), incoming: spare, spare, leader }
     }),
     map: List.filled_by(geometry.sectors, sector => saved_word(sector)),
-    blocks: List.filled(geometry.blocks(), Block {
-      bytes: zeros,
-      is_saved: true,
-      is_flushed: true,
-    }),
+    blocks: List.filled(layout.blocks(), Block { bytes: zeros, is_saved: true, is_flushed: true }),
   }
 }
 

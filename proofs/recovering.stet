@@ -271,7 +271,7 @@ fn loading_logs(memory: Model) -> List<SwapLog> {
   claim terminates
   claim succeeds and are_logs_of(result, memory)
 
-  load_logs(memory, memory.layout.geometry)
+  load_logs(memory, memory.layout)
 }
 
 spec fn will_be_saved(word: Word) -> Bool { word.is_saved or word.is_flushed }
