@@ -3,21 +3,10 @@
 
 import random
 import untearable { Device, Geometry, Memory, Part, Reader, SimulatedMemory, Writer }
+import ./ram { Ram }
 
 const device_size = 1 << 30
 const operations = 1_000_000
-
-unique type Ram { bytes: List<u8> }
-
-Ram is Memory {
-  fn size(self) -> Size { @bytes.size }
-  fn load(self, at: Int) -> u64 { @bytes.load_le64(at) }
-  fn store(edit self, at: Int, word: u64) { @bytes.store_le64(at, word) }
-  fn read(self, at: Int, edit into: [u8]) { into.copy_from(@bytes[at..at + into.size]) }
-  fn write(edit self, at: Int, bytes: [u8]) { @bytes[at..at + bytes.size].copy_from(bytes) }
-  fn flush(edit self, _at: Int, _size: Size) {}
-  fn fence(edit self) {}
-}
 
 fn time<E>(name: Str, count: Int, work: fn() fails E) fails E {
   start = Clock.monotonic()
@@ -81,7 +70,7 @@ fn main() {
     geometry = Geometry { sector_size, sectors: device_size / sector_size, writers }
     Console.print("Sectors of {sector_size} bytes, {writers} writers")
 
-    var ram = Ram { bytes: List.filled(geometry.memory_size(), u8(1)) }, rng = random.new(1)
+    var ram = Ram(geometry.memory_size()), rng = random.new(1)
     bytes = rng.bytes(sector_size)
     time("a copy that could tear", operations, () => {
       for _ in 0..operations { ram.write(rng.below(geometry.sectors) * sector_size, bytes) }
