@@ -1,10 +1,11 @@
 // Checks that large jobs give the right answers without stalling. Each is timed against an easy way
 // to do the same work, so the limit doesn't depend on the machine.
 
+import random
 import untearable { Device, Geometry, Memory, Part, Writer }
 import ../bench/ram { Ram }
 
-// This leaves room for noise. At these sizes a stall is a hundred times slower, or more.
+// This leaves room for noise. At these sizes a stall is many times worse.
 const max_slowdown = 10
 
 fn confirm(is_true: Bool, what: Str) {
@@ -72,7 +73,65 @@ fn time_group_behind_write(single_sector: Int) -> Duration {
   elapsed
 }
 
-fn main() {
+type Obstacle = reader | single_write | large_group
+
+// Repeats a step of a group that's held up at one part. The seed chooses that part, and which
+// writers and sectors everyone has.
+fn time_waiting(obstacle: Obstacle, count: Size, steps: Size, seed: u64) -> Duration {
+  geometry = Geometry { sector_size: 8, sectors: 2 * count, writers: 2 * count }
+  var device = Device.format(Ram(geometry.memory_size()), geometry), rng = random.new(seed)
+  var sectors = List.filled_by(2 * count, sector => sector)
+  rng.shuffle(edit sectors)
+
+  bytes = rng.bytes(8)
+  var group = List.filled_by(2 * count, n => Part { writer: Writer(n), sector: sectors[n], bytes })
+  rng.shuffle(edit group)
+  var others = group.split_off(count)
+  held_up = group[rng.below(count)]
+  if obstacle == :reader {
+    reader = device.add_reader()
+    device.begin_read(reader, held_up.sector)
+    device.write(held_up.writer, held_up.sector, bytes)
+  } else {
+    if obstacle == :single_write { others.truncate(1) }
+    others[rng.below(others.size)].sector = held_up.sector
+    device.begin_group(others)
+    old_block = device.block_of(held_up.sector)
+    while device.block_of(held_up.sector) == old_block { _ = device.step_writer(others[0].writer) }
+  }
+
+  device.begin_group(group)
+  while device.step_writer(held_up.writer) == :working {}
+  time(() => {
+    for _ in 0..steps {
+      confirm(device.step_writer(group[rng.below(count)].writer) == :waiting, "the group waits")
+    }
+  })
+}
+
+fn time_plain_writes(count: Size) -> Duration {
+  geometry = Geometry { sector_size: 8, sectors: 64, writers: 1 }
+  var device = Device.format(Ram(geometry.memory_size()), geometry)
+  elapsed = time(() => {
+    for n in 0..count { device.write(Writer(0), n % geometry.sectors, [u8(7); 8]) }
+  })
+
+  confirm_sectors(device, _ => 7)
+  elapsed
+}
+
+fn check_waiting() {
+  // Whatever a group waits for, a step that waits costs no more than a small write for each part.
+  for obstacle in Obstacle.all {
+    for seed in 0..3 {
+      compare(
+        "waiting for a {obstacle.name}, with seed {seed}",
+        easy: () => time_plain_writes(16_384 * 20),
+        hard: () => time_waiting(obstacle, count: 16_384, steps: 20, seed: u64(seed)),
+      )
+    }
+  }
+
   for sector in [2048, 4095] {
     compare(
       "a group that waits for its sector {sector}",
@@ -81,3 +140,5 @@ fn main() {
     )
   }
 }
+
+fn main() { check_waiting() }

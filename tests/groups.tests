@@ -198,3 +198,29 @@ test "a group can have every writer, and a cut at any step leaves all of it or n
 
   expect all_contents(device) == after
 }
+
+test "a group of any size waits just while one of its sectors is being swapped" (seed: u64) {
+  var rng = random.new(seed)
+  count = rng.between(1, 40)
+  var device = formatted(Geometry { sector_size: 16, sectors: 2 * count + 1, writers: count + 3 })
+  var sectors = List.filled_by(2 * count + 1, sector => sector), is_held_up = false
+  rng.shuffle(edit sectors)
+  for other in 0..3 {
+    steps = rng.between(0, 7)  // A single write commits in its fourth, and is done in its seventh.
+    device.begin_write(Writer(count + other), sectors[other], all(3))
+    for _ in 0..steps { _ = device.step_writer(Writer(count + other)) }
+    if 4 <= steps < 7 and sectors[other] < count { is_held_up = true }
+  }
+
+  var parts = List.filled_by(count, at => part(at, at)), at_once = copy device
+  rng.shuffle(edit parts)
+  if is_held_up {
+    expect at_once.write_group(parts) fails :would_wait
+    expect at_once == device
+  } else {
+    expect at_once.write_group(parts) succeeds
+  }
+
+  device.begin_group(parts)
+  expect run_writer(edit device, Writer(0)) == if is_held_up { :waiting } else { :done }
+}
