@@ -53,7 +53,10 @@ pub fn Device.write(edit self, writer: Writer, sector: Int, bytes: [u8]) fails E
 fn Device.fill_spare(edit self, writer: Writer, sector: Int, bytes: [u8]) fails Error {
   @check_write(writer, sector, bytes)
   if @would_wait(writer, sector) { fail :would_wait }
+  @copy_to_spare(writer, sector, bytes)
+}
 
+fn Device.copy_to_spare(edit self, writer: Writer, sector: Int, bytes: [u8]) {
   edit state = @writers[Int(writer)]
   @memory.write(@layout.block_at(state.spare), bytes)
   state.sector = sector

@@ -148,16 +148,36 @@ pub fn filling_spares(edit device: Modeled, parts: [Part]) fails Error {
   claim if succeeds { has_begun(old device, device, parts, parts.size, :note_swap) }
 
   // A cut in the middle finds a sound device, none of whose sectors has changed.
-  claim before filling_a_spare(now, _, _, _) {
+  claim before copying_to_a_spare(now, _, _, _) {
     is_sound(now) and keeps_sectors(old device, now, none)
   }
 
   checking_a_group(device, parts)
-  if parts.any(part => device.would_wait(part.writer, part.sector)) { fail :would_wait }
+  if device.would_group_wait(parts) { fail :would_wait }
   for at, part in parts {
     invariant has_begun(old device, device, parts, at, :note_swap)
 
-    filling_a_spare(edit device, Int(part.writer), part.sector, part.bytes)
+    copying_to_a_spare(edit device, Int(part.writer), part.sector, part.bytes)
     joining(edit device, Int(parts[0].writer), Int(part.writer))
   }
+}
+
+fn copying_to_a_spare(edit device: Modeled, writer: Size, sector: Size, bytes: [u8]) {
+  proved require is_sound(device), writer < device.writers.size, sector < device.memory.map.size
+  proved require can_write_at_once(device, writer, sector, bytes)
+  claim never panics
+  claim is_sound(device)
+  claim device.writers[writer].stage == :note_swap,
+    device.writers[writer].sector == sector,
+    new_bytes(device, writer) == bytes
+
+  claim keeps_sectors(old device, device, none),
+    keeps_writes(old device, device, writer),
+    keeps_reads(old device, device)
+
+  // It's a single operation, so no cut can fall between two.
+  claim Model.write.calls.size <= 1
+  claim Model.store never called, Model.flush never called, Model.fence never called
+
+  device.copy_to_spare(Writer(writer), sector, bytes)
 }

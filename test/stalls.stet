@@ -132,10 +132,10 @@ fn check_waiting() {
     }
   }
 
-  for sector in [2048, 4095] {
+  for sector in [0, 2048, 4095] {
     compare(
       "a group that waits for its sector {sector}",
-      easy: () => time_group_behind_write(0),
+      easy: () => time_plain_writes(1_000_000),
       hard: () => time_group_behind_write(sector),
     )
   }
