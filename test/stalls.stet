@@ -2,7 +2,7 @@
 // to do the same work, so the limit doesn't depend on the machine.
 
 import random
-import untearable { Device, Geometry, Memory, Part, Writer }
+import untearable { Device, Geometry, Memory, Part, SimulatedMemory, Writer }
 import ../bench/ram { Ram }
 
 // This leaves room for noise. At these sizes a stall is many times worse.
@@ -141,4 +141,109 @@ fn check_waiting() {
   }
 }
 
-fn main() { check_waiting() }
+type Simulated = Device<SimulatedMemory>
+
+// A device that has a writer for each sector.
+fn simulated(sectors: Int, sector_size: Int) -> Simulated {
+  geometry = Geometry { sector_size, sectors, writers: sectors }
+  Device.format(SimulatedMemory(geometry.memory_size()), geometry)
+}
+
+// The sectors hold this byte now, and after a cut that loses all that it can.
+fn confirm_saved(take device: Simulated, byte: u8) {
+  confirm_sectors(device, _ => byte)
+  var memory = device.into_memory()
+  memory.cut_power_keeping(_ => false)
+  confirm_sectors(Device.recover(memory), _ => byte)
+}
+
+type Stop = cut | crash
+
+// Stops a device when each of its writers has taken one step.
+fn stop_partway(take device: Simulated, step_size: Int, stop: Stop) -> SimulatedMemory {
+  ones = List.filled(device.geometry().sector_size, u8(1))
+  for n in 0..device.geometry().writers {
+    device.begin_write(Writer(n), n, ones)
+    _ = device.step_writer(Writer(n), step_size)
+  }
+
+  var memory = device.into_memory()
+  if stop == :cut { memory.cut_power(seed: 1) }
+  memory
+}
+
+// Writer 0 fills all of the sectors with 2, then with 3, and so on by turns.
+fn write_passes(edit device: Simulated, passes: Int) {
+  Geometry { sector_size, sectors, .. } = device.geometry()
+  for pass in 0..passes {
+    bytes = List.filled(sector_size, u8(2 + pass % 2))
+    for sector in 0..sectors { device.write(Writer(0), sector, bytes) }
+  }
+}
+
+fn time_writes_after(stop: Stop) -> Duration {
+  var device = Device.recover(stop_partway(simulated(64, 4096), step_size: 4096, stop: stop))
+  at_first = device.memory.changes_at_risk()
+  elapsed = time(() => write_passes(edit device, 1600))
+  if stop == :crash {
+    confirm(at_first == 32_768, "a crash saves nothing")
+    confirm(device.memory.changes_at_risk() == 32_256, "the other spares are still at risk")
+  }
+
+  confirm_saved(device, 3)
+  elapsed
+}
+
+fn time_recovery_after(stop: Stop) -> Duration {
+  memory = stop_partway(simulated(1024, 4096), step_size: 4096, stop: stop)
+  start = Clock.monotonic()
+  device = Device.recover(memory)
+  elapsed = Clock.monotonic() - start
+  confirm_saved(device, 0)
+  elapsed
+}
+
+type Way = group_in_steps | group_at_once
+
+// Writes 7 to every sector, each by its own writer.
+fn time_filling(take device: Simulated, way: Way) -> Duration {
+  Geometry { sector_size, sectors, .. } = device.geometry()
+  bytes = List.filled(sector_size, u8(7))
+  parts = List.filled_by(sectors, n => Part { writer: Writer(n), sector: n, bytes })
+  elapsed = time(() => match way {
+    :group_in_steps => {
+      device.begin_group(parts)
+      while device.step_writer(Writer(0), sector_size) == :working {}
+    }
+    :group_at_once => device.write_group(parts)
+  })
+
+  confirm(device.memory.changes_at_risk() == 0, "no change is at risk")
+  confirm_saved(device, 7)
+  elapsed
+}
+
+fn check_simulated_memory() {
+  compare(
+    "writing after a crash",
+    easy: () => time_writes_after(:cut),
+    hard: () => time_writes_after(:crash),
+  )
+
+  compare(
+    "recovering from a crash",
+    easy: () => time_recovery_after(:cut),
+    hard: () => time_recovery_after(:crash),
+  )
+
+  compare(
+    "a large group in one call",
+    easy: () => time_filling(simulated(4096, 4096), :group_in_steps),
+    hard: () => time_filling(simulated(4096, 4096), :group_at_once),
+  )
+}
+
+fn main() {
+  check_waiting()
+  check_simulated_memory()
+}
