@@ -80,3 +80,19 @@ test "writes at any address read back, and last once they're saved" (writes: Lis
   memory.read(0, edit seen)
   expect seen[..] == model
 }
+
+test "a cut numbers the flushed changes first, and then the others as they were made" {
+  var memory = SimulatedMemory(128)
+  for (at, word) in [(64, 1), (0, 2), (64, 3), (8, 4)] { memory.store(at, u64(word)) }
+  memory.flush(8, 8)
+  expect memory.changes_at_risk() == 4
+
+  var unfenced = copy memory
+  unfenced.cut_power_keeping(number => number <= 1)
+  expect [0, 8, 64].map(at => unfenced.load(at)) == [0, 4, 1]
+
+  memory.fence()
+  expect memory.changes_at_risk() == 3
+  memory.cut_power_keeping(_ => false)
+  expect [0, 8, 64].map(at => memory.load(at)) == [0, 4, 0]
+}

@@ -223,7 +223,47 @@ fn time_filling(take device: Simulated, way: Way) -> Duration {
   elapsed
 }
 
+// Saves writes in the first halves of 1,024 slots, after leaving unflushed changes in some of their
+// second halves. The seed chooses the sizes, the places, and whether stores or writes left those.
+fn time_saving(unflushed_slots: Size, seed: u64) -> Duration {
+  var rng = random.new(seed)
+  half = 64 << rng.below(7)
+  var memory = SimulatedMemory(1024 * 2 * half)
+  (left, is_stored) = (rng.bytes(rng.between(8, half)), rng.below(2) == 0)
+  for slot in 0..unflushed_slots {
+    at = (2 * slot + 1) * half
+    if is_stored {
+      for word in 0..left.size / 8 { memory.store(at + 8 * word, 1) }
+    } else {
+      memory.write(at, left)
+    }
+  }
+
+  (at_risk, size) = (memory.changes_at_risk(), rng.between(1, half))
+  versions = List.filled_by(16, _ => rng.bytes(size))
+  elapsed = time(() => {
+    for n in 0..50_000 {
+      at = 2 * rng.below(1024) * half
+      memory.write(at, versions[n % versions.size])
+      memory.flush(at, size)
+      memory.fence()
+    }
+  })
+
+  confirm(memory.changes_at_risk() == at_risk, "just what was flushed is saved")
+  elapsed
+}
+
 fn check_simulated_memory() {
+  // Saving costs about the same, whatever is unflushed elsewhere.
+  for seed in 0..12 {
+    compare(
+      "saving among unflushed changes, with seed {seed}",
+      easy: () => time_saving(unflushed_slots: 0, seed: u64(seed)),
+      hard: () => time_saving(unflushed_slots: 1024, seed: u64(seed)),
+    )
+  }
+
   compare(
     "writing after a crash",
     easy: () => time_writes_after(:cut),
