@@ -3,16 +3,24 @@
 pub module
 
 import random
+import ./backlog { Backlog, Change }
 import ./memory { Memory, word_size }
 
-// A change to one word, which a power cut could still take back.
-type Change { at: Int, before: u64, after: u64 }
+// Most changes are flushed soon, and a plain list is fastest for those. But each flush passes over
+// all of that list, so its changes go to the backlog once there are too many, or once more than a
+// few have been passed over too often.
+const max_recent = 16_384
+const few_recent = 16
+const max_passes = 64
 
-// Of the changes to any one word, those in `flushed` came first, then `unflushed`, then `doomed`.
+// Of the changes to any one word, those in `flushed` came first, then the unflushed ones in
+// `backlog` and `recent`, and then `doomed`.
 pub type SimulatedMemory {
   bytes: List<u8>,
   flushed: List<Change> = [],
-  unflushed: List<Change> = [],
+  backlog: Backlog = Backlog(),
+  recent: List<Change> = [],
+  passes: Size = 0,           // How many flushes in a row have left more than a few recent changes.
   doomed: List<Change> = [],  // These were made after the power had gone.
   operations_left: Size? = none,
   pub readonly has_power: Bool = true,
@@ -37,6 +45,8 @@ pub SimulatedMemory is Memory {
 
   fn write(edit self, at: Int, bytes: [u8]) {
     @count_operation()
+    if @recent.size > max_recent { @move_to_backlog() }
+
     end = at + bytes.size
     for word_at in word_start(at)..end by word_size {
       if at <= word_at and word_at + word_size <= end {
@@ -57,18 +67,22 @@ pub SimulatedMemory is Memory {
     if not @has_power or size == 0 { return }
 
     start = word_start(at)
+    if @backlog.size > 0 { @backlog.move_range(start, at + size, edit @flushed) }
+
     var kept = 0
-    for i in 0..@unflushed.size {
-      change = @unflushed[i]
+    for i in 0..@recent.size {
+      change = @recent[i]
       if start <= change.at < at + size {
         @flushed.push(change)
       } else {
-        @unflushed[kept] = change
+        @recent[kept] = change
         kept += 1
       }
     }
 
-    @unflushed.truncate(kept)
+    @recent.truncate(kept)
+    @passes = if kept > few_recent { @passes + 1 } else { 0 }
+    if @passes > max_passes { @move_to_backlog() }
   }
 
   fn fence(edit self) {
@@ -85,7 +99,9 @@ pub fn SimulatedMemory.lose_power_after(edit self, operations: Size) {
 }
 
 // How many changes of a word a power cut could now either keep or lose.
-pub fn SimulatedMemory.changes_at_risk(self) -> Size { @flushed.size + @unflushed.size }
+pub fn SimulatedMemory.changes_at_risk(self) -> Size {
+  @flushed.size + @backlog.size + @recent.size
+}
 
 // Cuts the power and restores it. The seed decides which of the changes at risk survive.
 pub fn SimulatedMemory.cut_power(edit self, seed: u64) {
@@ -95,7 +111,7 @@ pub fn SimulatedMemory.cut_power(edit self, seed: u64) {
 
 // The same, but asks whether to keep each change, by a number below `changes_at_risk()`.
 pub fn SimulatedMemory.cut_power_keeping(edit self, keeps: fn(Int) -> Bool) {
-  at_risk = @flushed + @unflushed
+  at_risk = @flushed + @backlog.changes() + @recent
   for change in reverse @doomed { @bytes.store_le64(change.at, change.before) }
   for change in reverse at_risk { @bytes.store_le64(change.at, change.before) }
   for number, change in at_risk {
@@ -103,7 +119,9 @@ pub fn SimulatedMemory.cut_power_keeping(edit self, keeps: fn(Int) -> Bool) {
   }
 
   @flushed.clear()
-  @unflushed.clear()
+  @backlog = Backlog()
+  @recent.clear()
+  @passes = 0
   @doomed.clear()
   @operations_left = none
   @has_power = true
@@ -117,8 +135,14 @@ fn SimulatedMemory.count_operation(edit self) {
 fn SimulatedMemory.change_word(edit self, at: Int, word: u64) {
   change = Change { at, before: @bytes.load_le64(at), after: word }
   if change.before == word { return }
-  if @has_power { @unflushed.push(change) } else { @doomed.push(change) }
+  if @has_power { @recent.push(change) } else { @doomed.push(change) }
   @bytes.store_le64(at, word)
+}
+
+fn SimulatedMemory.move_to_backlog(edit self) {
+  for change in @recent { @backlog.push(change) }
+  @recent.clear()
+  @passes = 0
 }
 
 fn word_start(at: Int) -> Int { at - at % word_size }
