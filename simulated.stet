@@ -9,9 +9,10 @@ import ./memory { Memory, word_size }
 // Most changes are flushed soon, and a plain list is fastest for those. But each flush passes over
 // all of that list, so its changes go to the backlog once there are too many, or once more than a
 // few have been passed over too often.
-const max_recent = 16_384
+const max_recent = 1 << 16
 const few_recent = 16
 const max_passes = 64
+const max_passed_over = 1 << 19  // This is in all, so a long list gets fewer passes.
 
 // Of the changes to any one word, those in `flushed` came first, then the unflushed ones in
 // `backlog` and `recent`, and then `doomed`.
@@ -82,7 +83,7 @@ pub SimulatedMemory is Memory {
 
     @recent.truncate(kept)
     @passes = if kept > few_recent { @passes + 1 } else { 0 }
-    if @passes > max_passes { @move_to_backlog() }
+    if @passes > max_passes or @passes * kept > max_passed_over { @move_to_backlog() }
   }
 
   fn fence(edit self) {

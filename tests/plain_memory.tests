@@ -115,6 +115,20 @@ test "the same changes are at risk as in a plain memory, and in the same order" 
   compare(memory_size: each(136, 1024, 4104), operations: 1500, seed: seed)
 }
 
+test "that's still so for writes after one of a whole megabyte" {
+  size = (1 << 20) + 64
+  var rng = random.new(1), memory = SimulatedMemory(size), plain = PlainMemory(bytes_of(memory))
+  for bytes in [rng.bytes(size), rng.bytes(100)] {
+    memory.write(0, bytes)
+    plain.write(0, bytes)
+  }
+
+  memory.flush(50, 100)
+  plain.flush(50, 100)
+  memory.cut_power(2)
+  expect bytes_of(memory) == plain.after_cut(2)
+}
+
 test "that's still so with tens of thousands of changes at risk" {
   set_time_limit(120s)
   compare(memory_size: 400_000, operations: 1500, seed: each(1, 2, 3))
