@@ -130,7 +130,9 @@ A *write* here is a single write or a group. A *stop* is a power cut, or a crash
 - `write`, `write_group`, `begin_group`, `step_writer`, `cancel_write`, `recover` and `format` are proved through copies, such as `write_on_the_model`. Each is proved to give the same result as its copy, by the same stores, writes, flushes and fences. If you change one, change its copy too, or that proof fails.
 
 ## What's only tested
-- `SimulatedMemory`, and that both models allow whatever it does.
+- `SimulatedMemory`, which is compared with a plain version of it, and that both models allow whatever it does.
+- That payments add up when the caller holds their sectors and writers, as described above.
+- That a waiting step stays cheap, and that `SimulatedMemory` stays fast with many changes at risk. test/stalls.stet times both. Just one part is proved, in groups.stet: a group's check of its sectors takes work in proportion to the writers plus the parts, if a hash lookup counts as one step.
 - A crash in the middle of `format` with the power still on, and opening a device whose format was cut off after its last store.
 - The refusals of damaged headers, logs and map entries, that a damaged entry stops no write that doesn't name its sector, and that a group that finds one is given up whole, and then has nothing to cancel. There are no checksums, so damage that leaves a number in range usually goes unnoticed, and can give or overwrite the wrong sector.
 - That recovery's own time and memory don't grow with the number of sectors or their size.
@@ -144,9 +146,13 @@ bench/main.stet times random sectors of a 1 GiB device with four writers. It use
 
 | Sector | A copy that could tear | `write` | `read` | `recover` |
 |-|-|-|-|-|
-| 512 bytes | 0.1 µs | 0.35 µs | 0.3 µs | under 10 µs |
-| 4,096 bytes | 0.55 µs | 0.8 µs | 1 µs | under 10 µs |
+| 512 bytes | 0.05 µs | 0.13 µs | 0.12 µs | under 10 µs |
+| 4,096 bytes | 0.35 µs | 0.4 µs | 0.6 µs | under 10 µs |
 
-A write looks at each writer and reader, so with 1,024 writers the smaller one takes about 1.4 µs. On `SimulatedMemory` the larger takes about 2.5 µs. But a flush there looks at every unsaved word, so it takes about 50 µs with 64 writers partway through their steps, and 1 ms with 1,024.
+A write looks at each writer and reader, so with 1,024 writers the smaller one takes about 1.3 µs.
 
-A group in one call takes about as long as its parts would singly, or about twice that with very many writers. With sectors of 4,096 bytes, one of 1,024 parts takes 2.5 ms, and one of 65,536 takes 16 s. Canceling the larger takes a millisecond or two.
+A group takes about as long as its parts would singly, or about twice that with very many writers. So a large one's time grows with the square of its size. With sectors of 4,096 bytes, one of 1,024 parts takes 1.2 ms, and one of 65,536 takes 6 s. Canceling the larger takes under a millisecond.
+
+A large group's step that waits looks at each writer and each part once, which takes up to 8 µs with 4,096 of each. That adds up if you step all of its writers in turn while it waits for a single write. With sectors of 512 bytes, such a group takes 15 to 80 ms in all, depending on which sector they share. One of 65,536 parts takes 6 to 35 s, so step that by just one of its writers.
+
+On `SimulatedMemory`, a write of 4,096 bytes takes about 1.4 µs, or about 18 µs with 1,024 writers partway through their steps. It's about as fast after a crash as after a cut, and recovering from a crash of those writers takes 2 ms. A group of 4,096 such parts takes 25 ms in steps. In one call it takes 90 ms, since all of its changes are at risk at once, and the memory has to remember them. A flush still passes over the other unflushed changes in its own cache lines, so sectors that share a line slow down after many crashes with no cut: a write of 8 bytes took 2 µs after 100 crashes of 64 writers.
