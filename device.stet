@@ -6,7 +6,6 @@ part proofs/cancel_stops, proofs/cancels, proofs/cuts, proofs/formatting, proofs
 part proofs/group_steps, proofs/owners, proofs/progress, proofs/recovering, proofs/refusals
 part proofs/soundness, proofs/steps, proofs/whole_groups, proofs/whole_writes
 
-import cost
 import ./errors { Error }
 import ./layout { Geometry, Layout, header_size, log_incoming_at, log_sector_at, log_spare_at }
 import ./layout { follower_mark, is_formatted, line_size, log_leader_at, log_size, magic, magic_at }

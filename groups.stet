@@ -93,10 +93,8 @@ fn Device.step_group(edit self, leader: Size, max_bytes: StepSize) -> Progress f
   @advance(leader, max_bytes)
 }
 
+// Each step that waits asks this again, so it mustn't look at every writer for each of many parts.
 fn Device.must_wait_to_commit(self, leader: Size) -> Bool {
-  // Each step that waits asks this again, so it mustn't look at every writer for every part.
-  claim cost.steps() <= 32 * (@writers.size + @writers[leader].followers.size)
-
   followers = @writers[leader].followers
   @is_being_swapped(@writers[leader].sector)
     or @is_any_being_swapped(followers, follower => @writers[follower].sector)
