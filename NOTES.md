@@ -43,7 +43,7 @@ A *write* here is a single write or a group.
 - A refused group changes nothing, and makes no writer busy.
 
 ### Canceling
-- A write can be canceled from when it's begun until its sectors read as new, even if its commit was saved. They do one step before `done`, and undoing it then would break rules 3 and 9. Naming any writer of a group cancels the whole group. It's one call, which never waits, and says whether it canceled anything.
+- A write can be canceled from when it's begun until its sectors read as new, even if its commit was saved. That point is one step before `done`, and undoing the write then would break rules 3 and 9. Naming any writer of a group cancels the whole group. It's one call, which never waits, and says whether it canceled anything.
 - A canceled write's sectors are as they'd be without it. Its writers are free at once, and keep their spares.
 - Each of those writers' steps fails as `canceled` until that writer begins another write, in one call or in steps. A refused write doesn't end that, but a recovery does.
 - A call that cancels nothing changes nothing, and isn't an error. That's so for a writer with nothing to do, and for one whose write already reads as new, was already canceled or was given up as damaged. A writer that doesn't exist is refused.

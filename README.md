@@ -155,4 +155,4 @@ A group takes about as long as its parts would singly, or about twice that with 
 
 A large group's step that waits looks at each writer and each part once, which takes up to 8 µs with 4,096 of each. That adds up if you step all of its writers in turn while it waits for a single write. With sectors of 512 bytes, such a group takes 15 to 80 ms in all, depending on which sector they share. One of 65,536 parts takes 6 to 35 s, so step that by just one of its writers.
 
-On `SimulatedMemory`, a write of 4,096 bytes takes about 1.4 µs, or about 18 µs with 1,024 writers partway through their steps. It's about as fast after a crash as after a cut, and recovering from a crash of those writers takes 2 ms. A group of 4,096 such parts takes 25 ms in steps. In one call it takes 90 ms, since all of its changes are at risk at once, and the memory has to remember them. A flush still passes over the other unflushed changes in its own cache lines, so sectors that share a line slow down after many crashes with no cut: a write of 8 bytes took 2 µs after 100 crashes of 64 writers.
+On `SimulatedMemory`, a write of 4,096 bytes takes about 1.4 µs, or about 18 µs with 1,024 writers partway through their steps. It's about as fast after a crash as after a cut, and recovering from a crash of those writers takes 2 ms. A group of 4,096 such parts takes 25 ms in steps. In one call it takes 90 ms, since all of its changes are at risk at once, and the memory has to remember them. A flush still passes over the other unflushed changes in its own cache lines, so sectors that share a line slow down after many crashes with no cut: a write of 8 bytes took 2 µs after 100 crashes of 64 writers. A write or a group that has more than half a megabyte at risk takes two or three times as long for each byte.

@@ -1,4 +1,5 @@
 # Reviews
+The bugs here have all been fixed, and the questions settled.
 
 ## 2027-01-08, at 73c2bee
 One bug, which costs only time. I found no torn sector, split group, lost write or canceled write that came back.
@@ -40,7 +41,7 @@ You've settled these before, and they're unchanged:
 - After a smaller format, the earlier device's last sector could still be read from the memory.
 
 ## 2027-01-08, again, at 0585967
-Two more bugs, which also cost only time. I found no wrong answer or lost data. The code hasn't changed since the review above, so its bug and its questions stand.
+Two more bugs, which also cost only time. I found no wrong answer or lost data. The code was the same as in the review above.
 
 ### What I tried
 I looked where that review didn't, from a separate program made by `stet build`.
