@@ -54,7 +54,7 @@ demo/main.stet cuts the power at each step of a payment, within one sector and t
 | Call | What it does |
 |-|-|
 | `geometry.memory_size()`, `geometry.blocks()` | Say how many bytes and physical blocks a device needs. Both fail with `bad_geometry` if no device can have that shape. |
-| `Device.format(memory, geometry)` | Makes a device of zeros, in place of any earlier one. It doesn't wipe the bytes that the new device has no use for. |
+| `Device.format(memory, geometry)` | Makes a device of zeros, in place of any earlier one. It doesn't wipe the bytes that the new device has no use for, so a larger device's old sectors can still be read there. |
 | `Device.recover(memory)` | Opens a device, however it was left. `is_formatted(memory)` says whether there is one, going by the first word alone. |
 | `write(writer, sector, bytes)`, `read(sector, edit bytes)` | Write or read a sector in one call. |
 | `begin_write(writer, sector, bytes)`, `step_writer(writer)` | Write in steps. Each says `working`, `waiting` or `done`, and the write is safe at `done`. |
@@ -93,7 +93,7 @@ A group's first writer is its *leader*. The others name it in their logs' fourth
 
 A cancel saves what each writer has stored, and takes back any commit by storing the writer's own spare in its log again. The leader goes first, so one word drops the whole group. That takes one fence for each part, or two if it had committed.
 
-A device from before there were groups needs no conversion. But once it has taken a group, an older version of this package may refuse it as `damaged`.
+A device from before there were groups needs no conversion and no more memory, even if it was cut in the middle of a write. But once it has taken a group, an older version of this package may refuse it as `damaged`.
 
 ## What's proved
 The proofs run the real code on a model of the memory, for any geometry, any number of readers, and any order of writes, groups, steps and cancels.
