@@ -67,3 +67,15 @@ test "a geometry's blocks are counted only if it's possible" {
     each((8, Int.max_value(), 1), (8, Int.min_value(), -1), (8, 0, 1), (12, 4, 2))
   expect Geometry { sector_size, sectors, writers }.blocks() fails :bad_geometry
 }
+
+test "a device takes from 208 bytes up to exactly 2^56" {
+  smallest = Geometry { sector_size: 8, sectors: 1, writers: 1 }
+  expect smallest.memory_size() == 208
+
+  largest = Geometry { ..smallest, sector_size: (1 << 55) - 96 }
+  expect largest.memory_size() == 1 << 56 and largest.blocks() == 2
+
+  too_large = Geometry { ..largest, sector_size: largest.sector_size + 8 }
+  expect too_large.memory_size() fails :bad_geometry
+  expect too_large.blocks() fails :bad_geometry
+}

@@ -96,3 +96,18 @@ test "a cut numbers the flushed changes first, and then the others as they were 
   memory.cut_power_keeping(_ => false)
   expect [0, 8, 64].map(at => memory.load(at)) == [0, 4, 0]
 }
+
+test "sizes, changes and flushes all go by whole words" {
+  var memory = SimulatedMemory(13)
+  expect memory.size() == 16
+  memory.store(0, 0)
+  expect memory.changes_at_risk() == 0
+  memory.write(7, [1, 2])
+  expect memory.changes_at_risk() == 2
+
+  memory.flush(15, 1)
+  memory.fence()
+  expect memory.changes_at_risk() == 1
+  memory.cut_power_keeping(_ => false)
+  expect memory.load(0) == 0 and memory.load(8) == 2
+}

@@ -1,7 +1,8 @@
 import random
 import untearable { Device, Error, Geometry, Part, Writer }
 import ./helpers { TestDevice, all, all_contents, formatted, four, holding, owns_each_block_once }
-import ./helpers { after_each_cut, payment, run_writer, save_word, seventy }
+import ./helpers { after_each_cut, expect_working, mapped_blocks, payment, run_writer, save_word }
+import ./helpers { seventy, spare_blocks }
 
 fn part(writer: Int, sector: Int, size: Size = 16) -> Part {
   Part { writer: Writer(writer), sector, bytes: seventy[..size] }
@@ -15,7 +16,7 @@ test "a group that's written in one call outlasts any cut, and later writes win 
     recovered = Device.recover(memory)
     expect all_contents(recovered) == holding([70, 80, 0, 0])
     expect recovered.block_of(0) == 4 and recovered.block_of(1) == 5
-    expect List.filled_by(4, n => Int(recovered.spare_of(Writer(n)))) == [0, 1, 6, 7]
+    expect spare_blocks(recovered) == [0, 1, 6, 7]
   }
 
   device.write(Writer(2), 1, all(9))
@@ -63,6 +64,43 @@ test "a group's step copies no more than it's allowed, from the device's own cop
   }
 
   expect copied == 64 and all_contents(device) == holding([1, 1, 1, 1]) and bytes == all(2)
+}
+
+// Neither its writers nor its sectors are in order.
+fn with_a_group_of_three() -> TestDevice {
+  var device = formatted(four)
+  device.begin_group([
+    Part { writer: Writer(2), sector: 3, bytes: all(1) },
+    Part { writer: Writer(0), sector: 1, bytes: all(2) },
+    Part { writer: Writer(1), sector: 0, bytes: all(3) },
+  ])
+
+  device
+}
+
+test "a group of three shows in its twelfth step, and is done in its thirteenth" {
+  var device = with_a_group_of_three()
+  for step in 1..=13 {
+    expect device.step_writer(Writer(1)) == if step < 13 { :working } else { :done }
+    expect all_contents(device) == holding(if step < 12 { [0, 0, 0, 0] } else { [3, 2, 0, 1] })
+  }
+
+  expect mapped_blocks(device) == [5, 4, 2, 6] and spare_blocks(device) == [1, 0, 3, 7]
+}
+
+test "a write that waits for a committed group goes on once that's canceled" {
+  var device = with_a_group_of_three()
+  expect_working(edit device, Writer(1), steps: 11)
+  device.begin_write(Writer(3), 1, all(9))
+  expect_working(edit device, Writer(3), steps: 3)
+  expect device.step_writer(Writer(3)) == :waiting
+
+  expect device.cancel_write(Writer(1))
+  expect_working(edit device, Writer(3), steps: 3)
+  expect device.step_writer(Writer(3)) == :done and device.memory.changes_at_risk() == 0
+  for after in [device, Device.recover(device.memory)] {
+    expect all_contents(after) == holding([0, 9, 0, 0]) and spare_blocks(after) == [4, 5, 6, 1]
+  }
 }
 
 test "a group of one part is a single write" {

@@ -44,6 +44,10 @@ pub fn save_word(edit memory: SimulatedMemory, at: Int, word: u64) {
   memory.fence()
 }
 
+pub fn expect_working(edit device: TestDevice, writer: Writer, steps: Int) {
+  for _ in 0..steps { expect device.step_writer(writer) == :working }
+}
+
 // Steps a writer until it's done or has to wait, and says which.
 pub fn run_writer(edit device: TestDevice, writer: Writer) -> Progress {
   loop {
@@ -57,12 +61,19 @@ pub fn write_in_steps(edit device: TestDevice, writer: Writer, sector: Int, byte
   expect run_writer(edit device, writer) == :done
 }
 
+pub fn mapped_blocks(device: TestDevice) -> List<Int> {
+  List.filled_by(device.geometry().sectors, sector => Int(device.block_of(sector)))
+}
+
+pub fn spare_blocks(device: TestDevice) -> List<Int> {
+  List.filled_by(device.geometry().writers, writer => Int(device.spare_of(Writer(writer))))
+}
+
 // Whether every physical block is either mapped once or is exactly one writer's spare.
 pub fn owns_each_block_once(device: TestDevice) -> Bool {
-  geometry = device.geometry()
-  mapped = List.filled_by(geometry.sectors, sector => Int(device.block_of(sector)))
-  spares = List.filled_by(geometry.writers, writer => Int(device.spare_of(Writer(writer))))
-  (mapped + spares).sorted() == List.filled_by(geometry.sectors + geometry.writers, block => block)
+  Geometry { sectors, writers, .. } = device.geometry()
+  owned = mapped_blocks(device) + spare_blocks(device)
+  owned.sorted() == List.filled_by(sectors + writers, block => block)
 }
 
 // Each memory that a power cut could leave now.

@@ -1,5 +1,5 @@
 import untearable { Reader, Writer }
-import ./helpers { TestDevice, all, contents, formatted, run_writer, write_in_steps }
+import ./helpers { TestDevice, all, contents, formatted, four, run_writer, write_in_steps }
 
 const ann = Writer(0)
 const bo = Writer(1)
@@ -47,6 +47,22 @@ test "a block isn't reused until its last reader has finished" {
   expect device.step_reader(first) == :done and run_writer(edit device, ann) == :done
   expect device.bytes_read(first) == all(1) and device.bytes_read(second) == all(1)
   expect contents(device, 0) == all(4) and contents(device, 1) == all(3)
+}
+
+test "a finished read frees its block, and keeps its bytes until it's canceled" {
+  var device = formatted(four)
+  device.write(ann, 0, all(5))
+  expect device.block_of(0) == 4
+  reader = device.add_reader()
+  device.begin_read(reader, 0)
+  expect device.step_reader(reader) == :done
+
+  device.write(ann, 0, all(6))
+  device.write(ann, 1, all(7))
+  expect device.block_of(1) == 4 and device.bytes_read(reader) == all(5)
+
+  device.cancel_read(reader)
+  expect device.bytes_read(reader) fails :not_read_yet
 }
 
 test "a canceled read frees its block, and gives no bytes" {

@@ -1,6 +1,6 @@
-import untearable { Device, Geometry, Writer }
+import untearable { Device, Error, Geometry, Writer }
 import ./helpers { all, all_contents, contents, formatted, owns_each_block_once, run_writer }
-import ./helpers { save_word, small, write_in_steps }
+import ./helpers { TestDevice, four, save_word, small, write_in_steps }
 
 const ann = Writer(0)
 const bo = Writer(1)
@@ -82,6 +82,22 @@ test "a write that's refused doesn't disturb the one under way" {
 
   expect run_writer(edit device, ann) == :done and device.step_writer(bo) == :done
   expect all_contents(device) == [all(1), all(0), all(0)]
+}
+
+fn expect_refusal(edit device: TestDevice, writer: Writer, sector: Int, size: Size, error: Error) {
+  var refusals = List<Error>()
+  device.write(writer, sector, all(2)[..size]) catch e { refusals.push(e) }
+  device.begin_write(writer, sector, all(2)[..size]) catch e { refusals.push(e) }
+  expect refusals == [error, error]
+}
+
+test "a write is refused for its writer, then its sector, then its size, and then as busy" {
+  var device = formatted(four)
+  device.begin_write(ann, 0, all(1))
+  expect_refusal(edit device, Writer(4), sector: 4, size: 15, error: :no_such_writer)
+  expect_refusal(edit device, ann, sector: 4, size: 15, error: :no_such_sector)
+  expect_refusal(edit device, ann, sector: 1, size: 15, error: :wrong_size)
+  expect_refusal(edit device, ann, sector: 1, size: 16, error: :busy)
 }
 
 test "a damaged map entry fails its own sector, and the writer carries on" {
