@@ -1,7 +1,7 @@
 // A translation table from sectors to physical blocks. A write goes to its writer's spare block,
 // which is then swapped with the sector's block, so that the old one is the next spare.
 
-part canceling, groups, reading, recovery, writing
+part canceling, groups, reading, recovery, waiting, writing
 part proofs/cancel_stops, proofs/cancels, proofs/cuts, proofs/formatting, proofs/group_starts
 part proofs/group_steps, proofs/owners, proofs/progress, proofs/recovering, proofs/refusals
 part proofs/soundness, proofs/steps, proofs/whole_groups, proofs/whole_writes

@@ -4,9 +4,6 @@ part of device
 // followers commit first, but that only counts once their leader has. So the leader's one word
 // commits them all, and it's saved before any flip.
 
-// Up to this many parts, it's quicker to look at each writer for each part than to make a Set.
-const few_parts = 16
-
 // What a group writes to one sector. Each part needs a writer of its own, for that writer's spare.
 pub data Part { writer: Writer, sector: Int, bytes: [u8] }
 
@@ -26,16 +23,11 @@ pub fn Device.write_group(edit self, parts: [Part]) fails Error {
 // Begins a group that won't have to wait, and copies all of its bytes.
 fn Device.fill_spares(edit self, parts: [Part]) fails Error {
   @check_group(parts)
-  if @would_group_wait(parts) { fail :would_wait }
+  if @would_group_ever_wait(parts) { fail :would_wait }
   for part in parts {
     @copy_to_spare(part.writer, part.sector, part.bytes)
     @join(Int(parts[0].writer), Int(part.writer))
   }
-}
-
-fn Device.would_group_wait(self, parts: [Part]) -> Bool {
-  parts.any(part => @is_being_read(@writers[Int(part.writer)].spare))
-    or @is_any_being_swapped(parts, part => part.sector)
 }
 
 // Starts writing several sectors as one, which `step_writer` carries out for any of the group's
@@ -73,8 +65,7 @@ fn Device.step_group(edit self, leader: Size, max_bytes: StepSize) -> Progress f
   match @writers[leader].stage {
     :idle | :failed | :canceled | :copy_bytes | :note_swap | :save_block | :save_commit => {}
     :commit => {
-      // It takes all of its sectors or none, so it holds nobody up while it waits.
-      if @must_wait_to_commit(leader) { return :waiting }
+      if @must_wait_to_commit_group(leader) { return :waiting }
       if @any_member(leader, state => @is_damaged(state.sector)) {
         @give_up(leader, :failed)
         fail :damaged
@@ -91,34 +82,6 @@ fn Device.step_group(edit self, leader: Size, max_bytes: StepSize) -> Progress f
   }
 
   @advance(leader, max_bytes)
-}
-
-// Each step that waits asks this again, so it mustn't look at every writer for each of many parts.
-fn Device.must_wait_to_commit(self, leader: Size) -> Bool {
-  followers = @writers[leader].followers
-  @is_being_swapped(@writers[leader].sector)
-    or @is_any_being_swapped(followers, follower => @writers[follower].sector)
-}
-
-fn Device.is_any_being_swapped<M, T: Any>(self, parts: [T], sector_of: pure fn(T) -> Int) -> Bool {
-  if parts.size <= few_parts { return parts.any(part => @is_being_swapped(sector_of(part))) }
-
-  swapped = @sectors_being_swapped()
-  parts.any(part => swapped.has(sector_of(part)))
-}
-
-fn Device.sectors_being_swapped(self) -> Set<Int> {
-  claim every state in @writers { not state.is_swapping() or result.has(state.sector) }
-  claim every sector in result {
-    any state in @writers { state.is_swapping() and state.sector == sector }
-  }
-
-  var sectors = Set<Int>()
-  for state in @writers {
-    if state.is_swapping() { sectors.add(state.sector) }
-  }
-
-  sectors
 }
 
 fn Device.any_member(self, leader: Size, test: fn(WriterState) -> Bool) -> Bool {

@@ -59,10 +59,6 @@ pub fn Device.cancel_read(edit self, reader: Reader) fails Error {
   @readers[number].stage = :idle
 }
 
-fn Device.is_being_read(self, block: Int) -> Bool {
-  @readers.any(state => state.block == block and state.stage == :copying)
-}
-
 fn Device.check_reader(self, reader: Reader) -> Size fails Error {
   if not 0 <= Int(reader) < @readers.size { fail :no_such_reader }
   Int(reader)

@@ -52,7 +52,7 @@ pub fn Device.write(edit self, writer: Writer, sector: Int, bytes: [u8]) fails E
 // Begins a write that won't have to wait, and copies all of its bytes.
 fn Device.fill_spare(edit self, writer: Writer, sector: Int, bytes: [u8]) fails Error {
   @check_write(writer, sector, bytes)
-  if @would_wait(writer, sector) { fail :would_wait }
+  if @would_write_ever_wait(writer, sector) { fail :would_wait }
   @copy_to_spare(writer, sector, bytes)
 }
 
@@ -88,7 +88,7 @@ pub fn Device.step_writer(edit self, writer: Writer, max_bytes: StepSize = line_
 
 // Makes one writer's next move. It's inlined, or a single write would pay for a call at each step.
 inline fn Device.advance(edit self, number: Size, max_bytes: StepSize) -> Progress fails Error {
-  if @must_wait(@writers[number]) { return :waiting }
+  if @must_wait_to_move(@writers[number]) { return :waiting }
 
   edit state = @writers[number]
   match state.stage {
@@ -146,23 +146,6 @@ inline fn Device.advance(edit self, number: Size, max_bytes: StepSize) -> Progre
 pub fn Device.spare_of(self, writer: Writer) -> Size fails Error {
   state = @writers[@check_writer(writer)]
   if state.stage == :save_flip { state.outgoing } else { state.spare }
-}
-
-fn Device.must_wait(self, state: WriterState) -> Bool {
-  match state.stage {
-    // No new reader can find a spare, so once it's free it stays free.
-    :copy_bytes => state.copied == 0 and @is_being_read(state.spare)
-    :commit => @is_being_swapped(state.sector)
-    else => false
-  }
-}
-
-fn Device.would_wait(self, writer: Writer, sector: Int) -> Bool {
-  @is_being_read(@writers[Int(writer)].spare) or @is_being_swapped(sector)
-}
-
-fn Device.is_being_swapped(self, sector: Int) -> Bool {
-  @writers.any(state => state.sector == sector and state.is_swapping())
 }
 
 fn Device.check_writer(self, writer: Writer) -> Size fails Error {

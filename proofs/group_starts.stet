@@ -153,7 +153,7 @@ pub fn filling_spares(edit device: Modeled, parts: [Part]) fails Error {
   }
 
   checking_a_group(device, parts)
-  if device.would_group_wait(parts) { fail :would_wait }
+  if device.would_group_ever_wait(parts) { fail :would_wait }
   for at, part in parts {
     invariant has_begun(old device, device, parts, at, :note_swap)
 

@@ -168,7 +168,7 @@ pub fn a_groups_step(edit device: Modeled, leader: Size, max_bytes: StepSize) ->
   match device.writers[leader].stage {
     :idle | :failed | :canceled | :copy_bytes | :note_swap | :save_block | :save_commit => {}
     :commit => {
-      if device.must_wait_to_commit(leader) { return :waiting }
+      if device.must_wait_to_commit_group(leader) { return :waiting }
       if device.any_member(leader, state => device.is_damaged(state.sector)) {
         device.give_up(leader, :failed)
         fail Error.damaged
