@@ -6,24 +6,22 @@ part of device
 //
 // It says no, and changes nothing, if no write is under way or its sectors already read as new.
 pub fn Device.cancel_write(edit self, writer: Writer) -> Bool fails Error {
-  number = @check_writer(writer)
-  leader = @writers[number].leader else number
-  match @writers[leader].stage {
-    :idle | :failed | :canceled => return false
-    :save_flip => return false  // A reader may have been shown it, so it mustn't be lost.
-    :copy_bytes | :note_swap | :save_block | :commit | :save_commit | :flip => {}
-  }
+  leader = @find_leader(writer)
+  if @writers[leader].is_free() { return false }
+
+  // Once it has flipped, a reader may have been shown it, so it mustn't be lost.
+  if @writers[leader].stage == :save_flip { return false }
 
   // The leader goes first, since its one word drops the whole group. If a follower did, a cut could
   // leave the group committed without that part.
-  @roll_back(leader)
-  for at in 0..@writers[leader].followers.size { @roll_back(@writers[leader].followers[at]) }
+  @for_each_member(leader, (edit device, member) => device.roll_back(member))
   @give_up(leader, :canceled)
   true
 }
 
-// Leaves a writer that hasn't flipped with no commit, and with nothing unsaved.
-fn Device.roll_back(edit self, number: Size) {
+// Leaves a writer that hasn't flipped with no commit, and with nothing unsaved. It's inlined, since
+// a call is much of what a cancel would cost.
+inline fn Device.roll_back(edit self, number: Size) {
   edit state = @writers[number]
 
   // This comes first, so that no word of the log is ever stored twice without being saved.

@@ -82,7 +82,11 @@ pub fn Device.geometry(self) -> Geometry { @layout.geometry }
 // The physical block that a sector is mapped to.
 pub fn Device.block_of(self, sector: Int) -> Size fails Error {
   if not 0 <= sector < @layout.geometry.sectors { fail :no_such_sector }
-  load_below(@memory, @layout.entry_at(sector), @layout.blocks())
+  load_entry(@memory, @layout, sector)
+}
+
+fn load_entry<M: Memory>(memory: M, layout: Layout, sector: Int) -> Size fails Error {
+  load_below(memory, layout.entry_at(sector), layout.blocks())
 }
 
 // Loads the number of a sector, a block or a writer, which mustn't be trusted to make an address.

@@ -49,12 +49,6 @@ fn Device.check_group(self, parts: [Part]) fails Error {
   }
 }
 
-fn Device.join(edit self, leader: Size, member: Size) {
-  if member == leader { return }
-  @writers[member].leader = leader
-  @writers[leader].followers.push(member)
-}
-
 fn Device.step_group(edit self, leader: Size, max_bytes: StepSize) -> Progress fails Error {
   // Up to the commit, one writer moves at a time, and the leader goes last.
   if @writers[leader].followers.get(@writers[leader].ready) is some(follower) {
@@ -63,14 +57,9 @@ fn Device.step_group(edit self, leader: Size, max_bytes: StepSize) -> Progress f
   }
 
   match @writers[leader].stage {
-    :idle | :failed | :canceled | :copy_bytes | :note_swap | :save_block | :save_commit => {}
     :commit => {
       if @must_wait_to_commit_group(leader) { return :waiting }
-      if @any_member(leader, state => @is_damaged(state.sector)) {
-        @give_up(leader, :failed)
-        fail :damaged
-      }
-
+      @give_up_if_damaged(leader)
       @advance_followers(leader)  // They store their commits,
       @advance_followers(leader)  // and save them.
     }
@@ -79,38 +68,62 @@ fn Device.step_group(edit self, leader: Size, max_bytes: StepSize) -> Progress f
       @advance_followers(leader)
       @disband(leader)
     }
+    else => {}  // The leader moves alone.
   }
 
   @advance(leader, max_bytes)
 }
 
-fn Device.any_member(self, leader: Size, test: fn(WriterState) -> Bool) -> Bool {
-  test(@writers[leader]) or @writers[leader].followers.any(follower => test(@writers[follower]))
-}
-
-fn Device.is_damaged(self, sector: Int) -> Bool {
-  @memory.load(@layout.entry_at(sector)) >= u64(@layout.blocks())
+// A group looks for damage before any of it commits, so that it can be given up whole.
+fn Device.give_up_if_damaged(edit self, leader: Size) fails Error {
+  @for_each_member(leader, (edit device, member) => {
+    _ = load_entry(device.memory, device.layout, device.writers[member].sector)
+  }) catch e {
+    @give_up(leader, :failed)
+    fail e
+  }
 }
 
 // None of them will wait, since the group has its sectors, and they're all different.
 fn Device.advance_followers(edit self, leader: Size) fails Error {
-  for at in 0..@writers[leader].followers.size {
-    _ = @advance(@writers[leader].followers[at], line_size)
-  }
+  @for_each_follower(leader, (edit device, follower) => { _ = device.advance(follower, line_size) })
 }
 
 // Frees a write's writers, none of whom may have a commit in its log.
-fn Device.give_up(edit self, leader: Size, ending: Stage) {
-  for follower in copy @writers[leader].followers {
-    @writers[follower].stage = ending
-    @writers[follower].leader = none
-  }
+fn Device.give_up(edit self, leader: Size, failure: Failure) {
+  @for_each_member(leader, (edit device, member) => {
+    device.writers[member].stage = failure
+    device.writers[member].leader = none
+  })
 
-  @writers[leader].stage = ending
   @disband(leader)
+}
+
+fn Device.join(edit self, leader: Size, member: Size) {
+  if member == leader { return }
+  @writers[member].leader = leader
+  @writers[leader].followers.push(member)
 }
 
 fn Device.disband(edit self, leader: Size) {
   @writers[leader].followers.clear()
   @writers[leader].ready = 0
+}
+
+// A single write counts as a group of one, whose writer is its leader.
+fn Device.find_leader(self, writer: Writer) -> Size fails Error {
+  number = @check_writer(writer)
+  @writers[number].leader else number
+}
+
+// Visits the leader first, and then its followers.
+fn Device.for_each_member<M, E>(edit self, leader: Size, visit: fn(edit Device<M>, Size) fails E)
+    fails E {
+  visit(edit self, leader)
+  @for_each_follower(leader, visit)
+}
+
+fn Device.for_each_follower<M, E>(edit self, leader: Size, visit: fn(edit Device<M>, Size) fails E)
+    fails E {
+  for at in 0..@writers[leader].followers.size { visit(edit self, @writers[leader].followers[at]) }
 }

@@ -17,6 +17,9 @@ type Stage =
   | failed    // The commit found a damaged entry. The writer is free, but mustn't say `done`.
   | canceled  // The same, after `cancel_write`.
 
+// How a write ends if it's given up.
+type Failure = Stage where it is :failed | :canceled
+
 type WriterState {
   stage: Stage = :idle,
   spare: Size,
@@ -31,13 +34,16 @@ type WriterState {
   ready: Size = 0,  // How many of the followers have saved their blocks and logs.
 }
 
+// Whether the writer has no write under way, and so can begin one.
+fn WriterState.is_free(self) -> Bool { @stage is :idle | :failed | :canceled }
+
 // Whether the writer has its sector to itself. Two writers that swapped one sector at the same time
 // would both take its old block as their spare.
 fn WriterState.is_swapping(self) -> Bool { @stage is :save_commit | :flip | :save_flip }
 
-// Writes a whole sector in one call, which saves a copy of the bytes. When it returns, the write
-// will outlast any power cut. It can only fail with `would_wait` if someone else is partway through
-// their steps.
+// Writes a whole sector in one call, without the copy of the bytes that `begin_write` keeps. When
+// it returns, the write will outlast any power cut. It can only fail with `would_wait` if someone
+// else is partway through their steps.
 pub fn Device.write(edit self, writer: Writer, sector: Int, bytes: [u8]) fails Error {
   @fill_spare(writer, sector, bytes)
   loop {
@@ -80,9 +86,8 @@ pub fn Device.begin_write(edit self, writer: Writer, sector: Int, bytes: [u8]) f
 // step of a write that was canceled.
 pub fn Device.step_writer(edit self, writer: Writer, max_bytes: StepSize = line_size) -> Progress
     fails Error {
-  number = @check_writer(writer)
-  leader = @writers[number].leader else number
-  if @writers[leader].followers.is_empty() { return @advance(number, max_bytes) }
+  leader = @find_leader(writer)
+  if @writers[leader].followers.is_empty() { return @advance(Int(writer), max_bytes) }
   @step_group(leader, max_bytes)
 }
 
@@ -113,8 +118,7 @@ inline fn Device.advance(edit self, number: Size, max_bytes: StepSize) -> Progre
       state.stage = :commit
     }
     :commit => {
-      entry_at = @layout.entry_at(state.sector)
-      state.outgoing = load_below(@memory, entry_at, @layout.blocks()) catch e {
+      state.outgoing = load_entry(@memory, @layout, state.sector) catch e {
         state.stage = :failed
         fail e
       }
@@ -157,5 +161,5 @@ fn Device.check_write(self, writer: Writer, sector: Int, bytes: [u8]) fails Erro
   number = @check_writer(writer)
   _ = @block_of(sector)  // A write to a damaged entry could never finish.
   if bytes.size != @layout.geometry.sector_size { fail :wrong_size }
-  if @writers[number].stage is not :idle | :failed | :canceled { fail :busy }
+  if not @writers[number].is_free() { fail :busy }
 }

@@ -65,13 +65,9 @@ pub fn cancel_on_the_model(edit device: Modeled, writer: Size) -> Bool {
   claim before Model.fence(now) { is_within_a_cancel(old device, now, group) }
   claim Model.write never called
 
-  number = device.check_writer(Writer(writer))
-  leader = device.writers[number].leader else number
-  match device.writers[leader].stage {
-    :idle | :failed | :canceled => return false
-    :save_flip => return false
-    :copy_bytes | :note_swap | :save_block | :commit | :save_commit | :flip => {}
-  }
+  leader = device.find_leader(Writer(writer))
+  if device.writers[leader].is_free() { return false }
+  if device.writers[leader].stage == :save_flip { return false }
 
   start = copy device
   spec followers = start.writers[leader].followers

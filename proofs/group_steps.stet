@@ -95,10 +95,9 @@ pub fn step_on_the_model(edit device: Modeled, writer: Size, max_bytes: StepSize
       work_left(device) < work_left(old device)
     }
 
-  number = device.check_writer(Writer(writer))
-  leader = device.writers[number].leader else number
+  leader = device.find_leader(Writer(writer))
   if device.writers[leader].followers.is_empty() {
-    return a_writers_move(edit device, number, max_bytes)
+    return a_writers_move(edit device, writer, max_bytes)
   }
 
   a_groups_step(edit device, leader, max_bytes)
@@ -166,14 +165,9 @@ pub fn a_groups_step(edit device: Modeled, leader: Size, max_bytes: StepSize) ->
 
   start = copy device
   match device.writers[leader].stage {
-    :idle | :failed | :canceled | :copy_bytes | :note_swap | :save_block | :save_commit => {}
     :commit => {
       if device.must_wait_to_commit_group(leader) { return :waiting }
-      if device.any_member(leader, state => device.is_damaged(state.sector)) {
-        device.give_up(leader, :failed)
-        fail Error.damaged
-      }
-
+      device.give_up_if_damaged(leader)
       moving_followers(edit device, leader, start, :commit)
       moving_followers(edit device, leader, start, :save_commit)
     }
@@ -182,6 +176,7 @@ pub fn a_groups_step(edit device: Modeled, leader: Size, max_bytes: StepSize) ->
       moving_followers(edit device, leader, start, :save_flip)
       disbanding(edit device, leader, start)
     }
+    else => {}
   }
 
   progress = a_writers_move(edit device, leader, max_bytes)
