@@ -14,15 +14,14 @@ pub fn Device.cancel_write(edit self, writer: Writer) -> Bool fails Error {
 
   // The leader goes first, since its one word drops the whole group. If a follower did, a cut could
   // leave the group committed without that part.
-  @for_each_member(leader, (edit device, member) => device.roll_back(member))
+  for at in 0..@group_size(leader) { @roll_back(@member(leader, at)) }
   @give_up(leader, :canceled)
   true
 }
 
-// Leaves a writer that hasn't flipped with no commit, and with nothing unsaved. It's inlined, since
-// a call is much of what a cancel would cost.
-inline fn Device.roll_back(edit self, number: Size) {
-  edit state = @writers[number]
+// Leaves a writer that hasn't flipped with no commit in its log, and with nothing unsaved.
+fn Device.roll_back(edit self, number: Size) {
+  state = @writers[number]
 
   // This comes first, so that no word of the log is ever stored twice without being saved.
   @memory.flush(@layout.block_at(state.spare), @layout.geometry.sector_size)
@@ -31,6 +30,5 @@ inline fn Device.roll_back(edit self, number: Size) {
   if state.is_swapping() {
     @memory.store(log_spare_at(number), u64(state.spare))
     save(edit @memory, log_spare_at(number), word_size)
-    state.stage = :commit
   }
 }

@@ -59,7 +59,11 @@ fn Device.step_group(edit self, leader: Size, max_bytes: StepSize) -> Progress f
   match @writers[leader].stage {
     :commit => {
       if @must_wait_to_commit_group(leader) { return :waiting }
-      @give_up_if_damaged(leader)
+      @check_entries(leader) catch e {
+        @give_up(leader, :failed)
+        fail e
+      }
+
       @advance_followers(leader)  // They store their commits,
       @advance_followers(leader)  // and save them.
     }
@@ -75,26 +79,24 @@ fn Device.step_group(edit self, leader: Size, max_bytes: StepSize) -> Progress f
 }
 
 // A group looks for damage before any of it commits, so that it can be given up whole.
-fn Device.give_up_if_damaged(edit self, leader: Size) fails Error {
-  @for_each_member(leader, (edit device, member) => {
-    _ = load_entry(device.memory, device.layout, device.writers[member].sector)
-  }) catch e {
-    @give_up(leader, :failed)
-    fail e
+fn Device.check_entries(self, leader: Size) fails Error {
+  for at in 0..@group_size(leader) {
+    _ = load_entry(@memory, @layout, @writers[@member(leader, at)].sector)
   }
 }
 
 // None of them will wait, since the group has its sectors, and they're all different.
 fn Device.advance_followers(edit self, leader: Size) fails Error {
-  @for_each_follower(leader, (edit device, follower) => { _ = device.advance(follower, line_size) })
+  for at in 1..@group_size(leader) { _ = @advance(@member(leader, at), line_size) }
 }
 
 // Frees a write's writers, none of whom may have a commit in its log.
 fn Device.give_up(edit self, leader: Size, failure: Failure) {
-  @for_each_member(leader, (edit device, member) => {
-    device.writers[member].stage = failure
-    device.writers[member].leader = none
-  })
+  for at in 0..@group_size(leader) {
+    member = @member(leader, at)
+    @writers[member].stage = failure
+    @writers[member].leader = none
+  }
 
   @disband(leader)
 }
@@ -116,14 +118,9 @@ fn Device.find_leader(self, writer: Writer) -> Size fails Error {
   @writers[number].leader else number
 }
 
-// Visits the leader first, and then its followers.
-fn Device.for_each_member<M, E>(edit self, leader: Size, visit: fn(edit Device<M>, Size) fails E)
-    fails E {
-  visit(edit self, leader)
-  @for_each_follower(leader, visit)
-}
+fn Device.group_size(self, leader: Size) -> Int { 1 + @writers[leader].followers.size }
 
-fn Device.for_each_follower<M, E>(edit self, leader: Size, visit: fn(edit Device<M>, Size) fails E)
-    fails E {
-  for at in 0..@writers[leader].followers.size { visit(edit self, @writers[leader].followers[at]) }
+// The writer at a position in a group. The leader is at 0, and its followers come after it.
+fn Device.member(self, leader: Size, at: Int) -> Size {
+  if at == 0 { leader } else { @writers[leader].followers[at - 1] }
 }

@@ -71,36 +71,37 @@ pub fn cancel_on_the_model(edit device: Modeled, writer: Size) -> Bool {
 
   start = copy device
   spec followers = start.writers[leader].followers
-  rolling_back(edit device, leader, start, leader)
-  for at in 0..device.writers[leader].followers.size {
-    invariant is_partly_rolled_back(start, device, leader), is_rolled_back(device, leader)
-    invariant every i in 0..at { is_rolled_back(device, followers[i]) }
+  for at in 0..device.group_size(leader) {
+    invariant is_partly_rolled_back(start, device, leader)
+    invariant if at == 0 { identical(device, start) } else { is_rolled_back(device, leader) }
+    invariant every i in 0..followers.size {
+      if i + 1 < at {
+        is_rolled_back(device, followers[i])
+      } else {
+        keeps_log(start.memory.logs[followers[i]], device.memory.logs[followers[i]])
+      }
+    }
 
-    rolling_back(edit device, device.writers[leader].followers[at], start, leader)
+    rolling_back(edit device, device.member(leader, at), start, leader)
   }
 
-  giving_up(edit device, leader)
+  giving_up(edit device, leader, start)
   true
 }
 
+// A writer's log is saved, and has no commit.
 spec fn is_rolled_back(device: Modeled, writer: Int) -> Bool {
   require is_in_range(device), has_writer(device, writer)
 
-  not is_committed(device.writers[writer]) and is_note_saved(device.memory.logs[writer])
+  log = device.memory.logs[writer]
+  is_note_saved(log) and log.spare.is_saved and spare_in(log) == device.writers[writer].spare
 }
 
 // Some of a group's writers have had their commits taken back, and nothing else has changed.
 spec fn is_partly_rolled_back(start: Modeled, now: Modeled, leader: Int) -> Bool {
-  is_consistent(now)
-    and keeps_data(start, now)
+  keeps_data(start, now)
     and is_within_a_cancel(start, now.memory, leader)
-    and every w in 0..start.writers.size {
-      before = start.writers[w]
-      now.writers[w] == before
-        or (leader_of(start, w) == leader
-          and is_committed(before)
-          and now.writers[w] == WriterState { ..before, stage: :commit })
-    }
+    and identical(now.writers, start.writers)
 }
 
 fn rolling_back(edit device: Modeled, writer: Size, start: Modeled, leader: Size) {
@@ -109,27 +110,21 @@ fn rolling_back(edit device: Modeled, writer: Size, start: Modeled, leader: Size
     is_partly_rolled_back(start, device, leader)
   proved require writer < start.writers.size, leader_of(start, writer) == leader
   proved require writer == leader or is_rolled_back(device, leader)
+  proved require keeps_log(start.memory.logs[writer], device.memory.logs[writer])
   claim never panics
   claim is_partly_rolled_back(start, device, leader), is_rolled_back(device, writer)
   claim every w in 0..device.writers.size {
-    w == writer or device.writers[w] == (old device).writers[w]
+    w == writer or keeps_log((old device).memory.logs[w], device.memory.logs[w])
   }
 
   claim before Model.store(now, _, _) { is_within_a_cancel(start, now, leader) }
   claim before Model.flush(now, _, _) { is_within_a_cancel(start, now, leader) }
   claim before Model.fence(now) { is_within_a_cancel(start, now, leader) }
 
-  prove is_consistent(device)
   proof a_block_is_at_its_address(device.layout, device.writers[writer].spare)
   device.roll_back(writer)
   prove is_in_range(device)
   prove keeps_data(old device, device)
-  prove owns_blocks_once(device)
-  prove swaps_are_apart(device)
-  prove logs_are_right(device)
-  prove needed_things_are_saved(device)
-  prove copies_are_faithful(device)
-  prove commits_are_ordered(device)
 }
 
 proof fn a_block_is_at_its_address(layout: Layout, block: Size) {
@@ -140,9 +135,13 @@ proof fn a_block_is_at_its_address(layout: Layout, block: Size) {
   claim (at - layout.blocks_at) / layout.geometry.sector_size == block
 }
 
-fn giving_up(edit device: Modeled, leader: Size) {
-  proved require is_sound(device),
-    leader < device.writers.size,
+spec fn as_canceled(state: WriterState) -> WriterState {
+  WriterState { ..state, stage: :canceled, leader: none }
+}
+
+fn giving_up(edit device: Modeled, leader: Size, start: Modeled) {
+  proved require is_sound(start),
+    is_partly_rolled_back(start, device, leader),
     device.writers[leader].leader is none
   proved require every w in 0..device.writers.size {
     if leader_of(device, w) == leader { is_rolled_back(device, w) }
@@ -153,23 +152,30 @@ fn giving_up(edit device: Modeled, leader: Size) {
   claim is_sound(device), cancels_only_group(old device, device, leader)
   claim identical(device, Device { ..old device, writers: device.writers })
 
-  spec start = device
   spec followers = start.writers[leader].followers
-  for at, follower in copy device.writers[leader].followers {
+  for at in 0..device.group_size(leader) {
     invariant device.writers.size == start.writers.size
-    invariant every i in 0..at {
-      device.writers[followers[i]]
-        == WriterState { ..start.writers[followers[i]], stage: :canceled, leader: none }
+    invariant at == 0 or device.writers[leader] == as_canceled(start.writers[leader])
+    invariant every i in 0..at - 1 {
+      device.writers[followers[i]] == as_canceled(start.writers[followers[i]])
     }
 
     invariant every w in 0..start.writers.size {
-      device.writers[w] == start.writers[w] or any i in 0..at { followers[i] == w }
+      device.writers[w] == start.writers[w]
+        or (leader_of(start, w) == leader and device.writers[w] == as_canceled(start.writers[w]))
     }
 
-    device.writers[follower].stage = :canceled
-    device.writers[follower].leader = none
+    member = device.member(leader, at)
+    device.writers[member].stage = :canceled
+    device.writers[member].leader = none
   }
 
-  device.writers[leader].stage = :canceled
   device.disband(leader)
+  prove is_in_range(device)
+  prove owns_blocks_once(device)
+  prove swaps_are_apart(device)
+  prove logs_are_right(device)
+  prove needed_things_are_saved(device)
+  prove copies_are_faithful(device)
+  prove commits_are_ordered(device)
 }

@@ -167,7 +167,11 @@ pub fn a_groups_step(edit device: Modeled, leader: Size, max_bytes: StepSize) ->
   match device.writers[leader].stage {
     :commit => {
       if device.must_wait_to_commit_group(leader) { return :waiting }
-      device.give_up_if_damaged(leader)
+      device.check_entries(leader) catch e {
+        device.give_up(leader, :failed)
+        fail e
+      }
+
       moving_followers(edit device, leader, start, :commit)
       moving_followers(edit device, leader, start, :save_commit)
     }
@@ -251,15 +255,15 @@ fn moving_followers(edit device: Modeled, leader: Size, start: Modeled, stage: S
   claim Model.write never called
 
   spec followers = start.writers[leader].followers
-  for at in 0..device.writers[leader].followers.size {
+  for at in 1..device.group_size(leader) {
     invariant is_partway(start, device, leader), keeps_lists(start, device)
     invariant every i in 0..followers.size {
-      device.writers[followers[i]].stage == if i < at { stage_after(stage) } else { stage }
+      device.writers[followers[i]].stage == if i + 1 < at { stage_after(stage) } else { stage }
     }
 
     invariant work_left(device) <= work_left(old device)
 
-    _ = a_writers_move(edit device, device.writers[leader].followers[at], line_size)
+    _ = a_writers_move(edit device, device.member(leader, at), line_size)
   }
 }
 

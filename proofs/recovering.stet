@@ -133,6 +133,10 @@ spec fn keeps_note(before: LogWords, after: LogWords) -> Bool {
     and keeps_word(before.leader, after.leader)
 }
 
+spec fn keeps_log(before: LogWords, after: LogWords) -> Bool {
+  keeps_note(before, after) and keeps_word(before.spare, after.spare)
+}
+
 spec fn keeps_blocks(before: Model, after: Model) -> Bool {
   before.has_shape()
     and after.has_shape()
