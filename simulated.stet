@@ -3,25 +3,14 @@
 pub module
 
 import random
-import ./backlog { Backlog, Change }
+import ./backlog { Change }
 import ./memory { Memory, word_size }
+import ./unsaved { Unsaved }
 
-// Most changes are flushed soon, and a plain list is fastest for those. But each flush passes over
-// all of that list, so its changes go to the backlog once there are too many, or once more than a
-// few have been passed over too often.
-const max_recent = 1 << 16
-const few_recent = 16
-const max_passes = 64
-const max_passed_over = 1 << 19  // This is in all, so a long list gets fewer passes.
-
-// Of the changes to any one word, those in `flushed` came first, then the unflushed ones in
-// `backlog` and `recent`, and then `doomed`.
+// The bytes have every change, and a power cut takes back the ones that it loses.
 pub type SimulatedMemory {
   bytes: List<u8>,
-  flushed: List<Change> = [],
-  backlog: Backlog = Backlog(),
-  recent: List<Change> = [],
-  passes: Size = 0,           // How many flushes in a row have left more than a few recent changes.
+  unsaved: Unsaved = Unsaved(),
   doomed: List<Change> = [],  // These were made after the power had gone.
   operations_left: Size? = none,
   pub readonly has_power: Bool = true,
@@ -46,49 +35,34 @@ pub SimulatedMemory is Memory {
 
   fn write(edit self, at: Int, bytes: [u8]) {
     @count_operation()
-    if @recent.size > max_recent { @move_to_backlog() }
+    @unsaved.tune_before_write()
 
     end = at + bytes.size
     for word_at in word_start(at)..end by word_size {
-      if at <= word_at and word_at + word_size <= end {
-        @change_word(word_at, bytes.load_le64(word_at - at))
+      word = if at <= word_at and word_at + word_size <= end {
+        bytes.load_le64(word_at - at)
       } else {
-        var word = @bytes.load_le64(word_at).le_bytes()
+        var mixed = @bytes.load_le64(word_at).le_bytes()
         for i in max(at, word_at)..min(end, word_at + word_size) {
-          word[i - word_at] = bytes[i - at]
+          mixed[i - word_at] = bytes[i - at]
         }
 
-        @change_word(word_at, word.load_le64(0))
+        mixed.load_le64(0)
       }
+
+      @change_word(word_at, word)
     }
   }
 
   fn flush(edit self, at: Int, size: Size) {
     @count_operation()
     if not @has_power or size == 0 { return }
-
-    start = word_start(at)
-    if @backlog.size > 0 { @backlog.move_range(start, at + size, edit @flushed) }
-
-    var kept = 0
-    for i in 0..@recent.size {
-      change = @recent[i]
-      if start <= change.at < at + size {
-        @flushed.push(change)
-      } else {
-        @recent[kept] = change
-        kept += 1
-      }
-    }
-
-    @recent.truncate(kept)
-    @passes = if kept > few_recent { @passes + 1 } else { 0 }
-    if @passes > max_passes or @passes * kept > max_passed_over { @move_to_backlog() }
+    @unsaved.flush(word_start(at), at + size)
   }
 
   fn fence(edit self) {
     @count_operation()
-    if @has_power { @flushed.clear() }
+    if @has_power { @unsaved.forget_flushed() }
   }
 }
 
@@ -100,9 +74,7 @@ pub fn SimulatedMemory.lose_power_after(edit self, operations: Size) {
 }
 
 // How many changes of a word a power cut could now either keep or lose.
-pub fn SimulatedMemory.changes_at_risk(self) -> Size {
-  @flushed.size + @backlog.size + @recent.size
-}
+pub fn SimulatedMemory.changes_at_risk(self) -> Size { @unsaved.size() }
 
 // Cuts the power and restores it. The seed decides which of the changes at risk survive.
 pub fn SimulatedMemory.cut_power(edit self, seed: u64) {
@@ -112,17 +84,13 @@ pub fn SimulatedMemory.cut_power(edit self, seed: u64) {
 
 // The same, but asks whether to keep each change, by a number below `changes_at_risk()`.
 pub fn SimulatedMemory.cut_power_keeping(edit self, keeps: fn(Int) -> Bool) {
-  at_risk = @flushed + @backlog.changes() + @recent
+  at_risk = @unsaved.take_all()
   for change in reverse @doomed { @bytes.store_le64(change.at, change.before) }
   for change in reverse at_risk { @bytes.store_le64(change.at, change.before) }
   for number, change in at_risk {
     if keeps(number) { @bytes.store_le64(change.at, change.after) }
   }
 
-  @flushed.clear()
-  @backlog = Backlog()
-  @recent.clear()
-  @passes = 0
   @doomed.clear()
   @operations_left = none
   @has_power = true
@@ -136,14 +104,8 @@ fn SimulatedMemory.count_operation(edit self) {
 fn SimulatedMemory.change_word(edit self, at: Int, word: u64) {
   change = Change { at, before: @bytes.load_le64(at), after: word }
   if change.before == word { return }
-  if @has_power { @recent.push(change) } else { @doomed.push(change) }
+  if @has_power { @unsaved.push(change) } else { @doomed.push(change) }
   @bytes.store_le64(at, word)
 }
 
-fn SimulatedMemory.move_to_backlog(edit self) {
-  for change in @recent { @backlog.push(change) }
-  @recent.clear()
-  @passes = 0
-}
-
-fn word_start(at: Int) -> Int { at - at % word_size }
+fn word_start(at: Size) -> Size { at - at % word_size }
