@@ -1,10 +1,11 @@
-// A simulated memory's changes that have gone unflushed for a while. They're indexed by cache line,
-// so that a flush can find its own without looking at the others.
+// A simulated memory's changes that have gone unflushed for a while. They're indexed by line, so
+// that a flush can find its own without looking at the others.
 
-import ./layout { line_size }
 import ./memory { word_size }
 
-const words_per_line = line_size / word_size
+// A line has a word for each bit of `Run.words`. It needn't match the lines of a device's layout.
+const words_per_line = 8
+const line_size = words_per_line * word_size
 
 // A change to one word, which a power cut could still take back.
 pub data Change { at: Int, before: u64, after: u64 }
@@ -32,7 +33,7 @@ pub fn Backlog.new() -> Backlog { Backlog {} }
 // Adds a change that was made after all of those that it has.
 pub fn Backlog.push(edit self, change: Change) {
   (line, word) = (change.at / line_size, change.at % line_size / word_size)
-  if not (@runs.last() is some(last) and last.line == line and 0 < last.words < bit(word)) {
+  if not (@runs.last() is some(last) and last.can_take(line, word)) {
     if @runs.size >= @chains.size { @rebuild() }
     @runs.push(Run { line })
     @link(@runs.size - 1)
@@ -49,6 +50,9 @@ pub fn Backlog.push(edit self, change: Change) {
 pub fn Backlog.move_range(edit self, start: Int, end: Int, edit into: List<Change>) {
   var found = List<Int>()
   first_line = start / line_size
+
+  // Lines in a row go to the chains in turn, and a search finds all that its chain has in the whole
+  // range. So after as many lines as there are chains, it would only find the same runs again.
   for line in first_line..min(end.ceil_div(line_size), first_line + @chains.size) {
     @search(line % @chains.size, start, end, edit found)
   }
@@ -100,6 +104,13 @@ fn Backlog.rebuild(edit self) {
   @empty_runs = 0
   @chains = List.filled(2 * @runs.size + 1, none)
   for position in 0..@runs.size { @link(position) }
+}
+
+// A run lists its changes by address, so the newest has to be above all of the others. That's so if
+// its bit alone is more than all of theirs. An empty run takes none, since it has been counted in
+// `empty_runs`, and may have been unlinked.
+fn Run.can_take(self, line: Int, word: Int) -> Bool {
+  @line == line and @words != 0 and @words < bit(word)
 }
 
 fn Run.word_at(self, word: Int) -> Int { @line * line_size + word * word_size }
