@@ -14,7 +14,8 @@ pub fn Device.cancel_write(edit self, writer: Writer) -> Bool fails Error {
 
   // The leader goes first, since its one word drops the whole group. If a follower did, a cut could
   // leave the group committed without that part.
-  for at in 0..@group_size(leader) { @roll_back(@member(leader, at)) }
+  @roll_back(leader)
+  for at in 1..@group_size(leader) { @roll_back(@member(leader, at)) }
   @give_up(leader, :canceled)
   true
 }

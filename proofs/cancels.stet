@@ -71,9 +71,9 @@ pub fn cancel_on_the_model(edit device: Modeled, writer: Size) -> Bool {
 
   start = copy device
   spec followers = start.writers[leader].followers
-  for at in 0..device.group_size(leader) {
-    invariant is_partly_rolled_back(start, device, leader)
-    invariant if at == 0 { identical(device, start) } else { is_rolled_back(device, leader) }
+  rolling_back(edit device, leader, start, leader)
+  for at in 1..device.group_size(leader) {
+    invariant is_partly_rolled_back(start, device, leader), is_rolled_back(device, leader)
     invariant every i in 0..followers.size {
       if i + 1 < at {
         is_rolled_back(device, followers[i])
