@@ -102,7 +102,7 @@ A *write* here is a single write or a group. A *stop* is a power cut, or a crash
 
 | What | Where, in proofs/ |
 |-|-|
-| After a stop, recovery succeeds, and each sector is entirely as it read before or entirely what a write under way had committed to it. That's still so if recovery is itself stopped, any number of times. | cuts, recovering, group_steps |
+| After a stop, recovery succeeds, and each sector is entirely as it read before or entirely what a write under way had committed to it. That's still so if recovery is itself stopped, any number of times. | stops, recovering, group_steps |
 | After any such stops, a group has happened in all of its sectors or in none. | whole_groups |
 | Once a write can be read, no stop can take it back. That includes one that's done, and a `write` or `write_group` that has succeeded. | steps, whole_groups, whole_writes |
 | All of a write's sectors change in one step, to exactly the bytes that it was given. Nothing else changes a sector of a running device. | steps, group_steps |

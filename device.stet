@@ -2,9 +2,9 @@
 // which is then swapped with the sector's block, so that the old one is the next spare.
 
 part canceling, groups, reading, recovery, waiting, writing
-part proofs/cancel_stops, proofs/cancels, proofs/cuts, proofs/formatting, proofs/group_starts
-part proofs/group_steps, proofs/owners, proofs/progress, proofs/recovering, proofs/refusals
-part proofs/soundness, proofs/steps, proofs/whole_groups, proofs/whole_writes
+part proofs/cancel_stops, proofs/cancels, proofs/formatting, proofs/group_starts, proofs/group_steps
+part proofs/owners, proofs/progress, proofs/recovering, proofs/refusals, proofs/soundness
+part proofs/steps, proofs/stops, proofs/whole_groups, proofs/whole_writes
 
 import ./errors { Error }
 import ./layout { Geometry, Layout, header_size, log_incoming_at, log_sector_at, log_spare_at }

@@ -6,7 +6,11 @@ part of device
 pub fn stopping_after_a_cancel(edit device: Modeled, writer: Size, left: Model) -> Bool {
   proved require is_sound(device), writer < device.writers.size
   claim if succeeds and result and preserves(left, device) {
-    has_not_happened(old device, recovering_from_a_cut(device, left), leader_of(old device, writer))
+    has_not_happened(
+      old device,
+      recovering_from_a_stop(device, left),
+      leader_of(old device, writer),
+    )
   }
 
   cancel_on_the_model(edit device, writer)
@@ -56,7 +60,7 @@ spec fn with_commit_in_doubt(device: Modeled, leader: Int) -> Modeled {
   }
 }
 
-// So `recovering_from_a_cut` and `recovering_a_group` say what a stop in the middle leaves.
+// So `recovering_from_a_stop` and `recovering_a_group` say what a stop in the middle leaves.
 pub proof fn stopping_within_a_cancel_is_safe(start: Modeled, now: Model, leader: Size) {
   require is_sound(start),
     is_within_a_cancel(start, now, leader),

@@ -30,7 +30,7 @@ spec fn is_group_held_up(device: Modeled, leader: Int) -> Bool {
 }
 
 // The most moves that a write can still take, apart from those that wait.
-spec fn steps_left(state: WriterState) -> Int {
+spec fn moves_left(state: WriterState) -> Int {
   match state.stage {
     :copy_bytes => 6 + state.bytes.size - state.copied
     :note_swap => 6
@@ -49,7 +49,7 @@ spec fn bytes_left(state: ReaderState) -> Int {
 
 // The same, for all the writes and reads that are under way. Only beginning another adds to it.
 spec fn work_left(device: Modeled) -> Int {
-  device.writers.sum(state => steps_left(state)) + device.readers.sum(state => bytes_left(state))
+  device.writers.sum(state => moves_left(state)) + device.readers.sum(state => bytes_left(state))
 }
 
 spec fn is_at_rest(device: Modeled) -> Bool {

@@ -95,7 +95,7 @@ pub fn refusing_the_bytes(device: Modeled, reader: Int) -> [u8] {
   device.bytes_read(Reader(reader))
 }
 
-pub fn refusing_to_cancel(edit device: Modeled, reader: Int) {
+pub fn refusing_to_cancel_a_read(edit device: Modeled, reader: Int) {
   proved require not has_reader(device, reader)
   claim never panics
   claim fails :no_such_reader, identical(device, old device)

@@ -94,14 +94,14 @@ pub fn a_writers_move(edit device: Modeled, writer: Size, max_bytes: StepSize) -
     else => result != :done and 0 <= Int(device.writers[writer].stage) - Int(before.stage) <= 1
   }
 
-  // It waits just when it's held up, and then does nothing. Any other step brings it nearer its
+  // It waits just when it's held up, and then does nothing. Any other move brings it nearer its
   // end.
   claim succeeds and (result == :waiting) == is_held_up(old device, writer)
   claim succeeds
     and if result == :waiting or before.stage == :idle {
       identical(device, old device)
     } else {
-      steps_left(device.writers[writer]) < steps_left(before)
+      moves_left(device.writers[writer]) < moves_left(before)
         and work_left(device) < work_left(old device)
     }
 

@@ -174,7 +174,7 @@ pub fn cutting_after_a_group(edit device: Modeled, parts: [Part], cut: Model) {
   proved require is_sound(device)
   claim if succeeds and could_leave(device.memory, cut) {
     every part in parts {
-      contents(recovering_from_a_cut(device, cut), part.sector) == part.bytes
+      contents(recovering_from_a_stop(device, cut), part.sector) == part.bytes
     }
   }
 

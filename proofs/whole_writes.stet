@@ -61,7 +61,7 @@ pub fn write_on_the_model(edit device: Modeled, writer: Size, sector: Size, byte
   loop {
     invariant is_on_the_way(old device, device, writer, sector, bytes)
     invariant device.writers[writer].stage != :idle
-    decreases steps_left(device.writers[writer])
+    decreases moves_left(device.writers[writer])
 
     match a_writers_move(edit device, writer, line_size) {
       :working => {}
@@ -81,7 +81,7 @@ pub fn cutting_after_a_write(
 ) {
   proved require is_sound(device), writer < device.writers.size, sector < device.memory.map.size
   claim if succeeds and could_leave(device.memory, cut) {
-    contents(recovering_from_a_cut(device, cut), sector) == bytes
+    contents(recovering_from_a_stop(device, cut), sector) == bytes
   }
 
   write_on_the_model(edit device, writer, sector, bytes)

@@ -1,5 +1,7 @@
 part of device
 
+// What a power cut or a crash can leave, and that recovery then gives each sector whole.
+
 // Whether a write has been committed, along with any group that it's in, and hasn't been flipped.
 spec fn may_happen(device: Modeled, writer: Int) -> Bool {
   require is_in_range(device), 0 <= writer < device.writers.size
@@ -64,7 +66,7 @@ spec fn preserves(memory: Model, device: Modeled) -> Bool {
 
 // Whether `now` is a device's memory, or what the next move makes of it before its last operation.
 // By then it may have flushed anything, or noted its leader and its sector but not its block.
-spec fn is_within_a_step(device: Modeled, now: Model) -> Bool {
+spec fn is_within_a_move(device: Modeled, now: Model) -> Bool {
   memory = device.memory
   is_in_range(device)
     and keeps_blocks(memory, now)
@@ -82,18 +84,18 @@ spec fn is_within_a_step(device: Modeled, now: Model) -> Bool {
     }
 }
 
-pub fn watching_a_step(edit device: Modeled, writer: Size, max_bytes: StepSize) -> Progress {
+pub fn watching_a_move(edit device: Modeled, writer: Size, max_bytes: StepSize) -> Progress {
   proved require is_consistent(device), writer < device.writers.size
-  claim before Model.store(now, _, _) { is_within_a_step(old device, now) }
-  claim before Model.write(now, _, _) { is_within_a_step(old device, now) }
-  claim before Model.flush(now, _, _) { is_within_a_step(old device, now) }
-  claim before Model.fence(now) { is_within_a_step(old device, now) }
+  claim before Model.store(now, _, _) { is_within_a_move(old device, now) }
+  claim before Model.write(now, _, _) { is_within_a_move(old device, now) }
+  claim before Model.flush(now, _, _) { is_within_a_move(old device, now) }
+  claim before Model.fence(now) { is_within_a_move(old device, now) }
 
   device.advance(writer, max_bytes)
 }
 
 pub proof fn a_cut_is_recoverable(device: Modeled, now: Model, cut: Model) {
-  require is_consistent(device), is_within_a_step(device, now), could_leave(now, cut)
+  require is_consistent(device), is_within_a_move(device, now), could_leave(now, cut)
   claim is_recoverable(cut), preserves(cut, device)
 
   prove is_recoverable(cut)
@@ -115,7 +117,7 @@ pub proof fn a_cut_is_recoverable(device: Modeled, now: Model, cut: Model) {
 
 // The program may die while the power stays on.
 pub proof fn a_crash_is_recoverable(device: Modeled, now: Model) {
-  require is_consistent(device), is_within_a_step(device, now)
+  require is_consistent(device), is_within_a_move(device, now)
   claim is_recoverable(now), preserves(now, device)
 }
 
@@ -129,7 +131,7 @@ spec fn is_safe(memory: Model, device: Modeled) -> Bool {
 }
 
 pub proof fn stopping_is_safe(device: Modeled, now: Model) {
-  require is_consistent(device), identical(now, device.memory) or is_within_a_step(device, now)
+  require is_consistent(device), identical(now, device.memory) or is_within_a_move(device, now)
   claim is_safe(now, device)
 
   a_crash_is_recoverable(device, now)
@@ -198,7 +200,7 @@ proof fn the_outcome_is_all_that_matters(device: Modeled, before: Model, after: 
 }
 
 // The main theorem. However a device was stopped, and whichever words were lost, recovery succeeds.
-pub fn recovering_from_a_cut(device: Modeled, left: Model) -> Modeled {
+pub fn recovering_from_a_stop(device: Modeled, left: Model) -> Modeled {
   proved require preserves(left, device)
   claim never panics
   claim terminates
