@@ -42,9 +42,9 @@ pub fn checking_a_group(device: Modeled, parts: [Part]) fails Error {
 spec fn has_begun(start: Modeled, now: Modeled, parts: [Part], count: Int, stage: Stage) -> Bool {
   is_sound(now)
     and keeps_sectors(start, now, none)
-    and keeps_reads(start, now)
+    and keeps_others(start, now, parts)
     and 0 <= count <= parts.size
-    and (every i in 0..count {
+    and every i in 0..count {
       w = Int(parts[i].writer)
       has_writer(now, w)
         and now.writers[w].stage == stage
@@ -52,11 +52,6 @@ spec fn has_begun(start: Modeled, now: Modeled, parts: [Part], count: Int, stage
         and now.writers[w].ready == 0
         and new_bytes(now, w) == parts[i].bytes
         and leader_of(now, w) == Int(parts[0].writer)
-    })
-    and every w in 0..start.writers.size {
-      (now.writers[w] == start.writers[w]
-          and (is_free(start.writers[w]) or new_bytes(now, w) == new_bytes(start, w)))
-        or any i in 0..count { Int(parts[i].writer) == w }
     }
 }
 
@@ -160,24 +155,4 @@ pub fn filling_spares(edit device: Modeled, parts: [Part]) fails Error {
     copying_to_a_spare(edit device, Int(part.writer), part.sector, part.bytes)
     joining(edit device, Int(parts[0].writer), Int(part.writer))
   }
-}
-
-fn copying_to_a_spare(edit device: Modeled, writer: Size, sector: Size, bytes: [u8]) {
-  proved require is_sound(device), writer < device.writers.size, sector < device.memory.map.size
-  proved require can_write_at_once(device, writer, sector, bytes)
-  claim never panics
-  claim is_sound(device)
-  claim device.writers[writer].stage == :note_swap,
-    device.writers[writer].sector == sector,
-    new_bytes(device, writer) == bytes
-
-  claim keeps_sectors(old device, device, none),
-    keeps_writes(old device, device, writer),
-    keeps_reads(old device, device)
-
-  // It's a single operation, so no cut can fall between two.
-  claim Model.write.calls.size <= 1
-  claim Model.store never called, Model.flush never called, Model.fence never called
-
-  device.copy_to_spare(Writer(writer), sector, bytes)
 }

@@ -155,9 +155,7 @@ spec fn is_partly_recovered(start: Model, now: Model) -> Bool {
 spec fn is_untouched(start: Model, now: Model) -> Bool {
   keeps_blocks(start, now)
     and (every s in 0..start.map.size { keeps_word(start.map[s], now.map[s]) })
-    and every w in 0..start.logs.size {
-      keeps_note(start.logs[w], now.logs[w]) and keeps_word(start.logs[w].spare, now.logs[w].spare)
-    }
+    and every w in 0..start.logs.size { keeps_log(start.logs[w], now.logs[w]) }
 }
 
 // The logs have been saved. Since then, some pending swaps have been flipped if they're backed, or

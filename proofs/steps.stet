@@ -132,18 +132,15 @@ spec fn can_write_at_once(device: Modeled, writer: Int, sector: Int, bytes: [u8]
     and not is_locked(device, sector)
 }
 
-// `write` is this, and then that writer's steps.
-pub fn filling_a_spare(edit device: Modeled, writer: Size, sector: Size, bytes: [u8]) {
+// `write` begins with this, and `write_group` with one for each part.
+pub fn copying_to_a_spare(edit device: Modeled, writer: Size, sector: Size, bytes: [u8]) {
   proved require is_sound(device), writer < device.writers.size, sector < device.memory.map.size
+  proved require can_write_at_once(device, writer, sector, bytes)
   claim never panics
   claim is_sound(device)
-  claim succeeds == can_write_at_once(old device, writer, sector, bytes)
-  claim if fails { identical(device, old device) }
-  claim if succeeds {
-    device.writers[writer].stage == :note_swap
-      and device.writers[writer].sector == sector
-      and new_bytes(device, writer) == bytes
-  }
+  claim device.writers[writer].stage == :note_swap,
+    device.writers[writer].sector == sector,
+    new_bytes(device, writer) == bytes
 
   claim keeps_sectors(old device, device, none),
     keeps_writes(old device, device, writer),
@@ -153,7 +150,7 @@ pub fn filling_a_spare(edit device: Modeled, writer: Size, sector: Size, bytes: 
   claim Model.write.calls.size <= 1
   claim Model.store never called, Model.flush never called, Model.fence never called
 
-  device.fill_spare(Writer(writer), sector, bytes)
+  device.copy_to_spare(Writer(writer), sector, bytes)
 }
 
 pub fn reading_at_once(device: Modeled, sector: Size, edit into: [u8]) {

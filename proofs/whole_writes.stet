@@ -57,7 +57,9 @@ pub fn write_on_the_model(edit device: Modeled, writer: Size, sector: Size, byte
   // A cut in the middle finds a sound device, whose sector is old or new.
   claim before a_writers_move(now, _, _) { is_on_the_way(old device, now, writer, sector, bytes) }
 
-  filling_a_spare(edit device, writer, sector, bytes)
+  device.check_write(Writer(writer), sector, bytes)
+  if device.would_write_ever_wait(Writer(writer), sector) { fail Error.would_wait }
+  copying_to_a_spare(edit device, writer, sector, bytes)
   loop {
     invariant is_on_the_way(old device, device, writer, sector, bytes)
     invariant device.writers[writer].stage != :idle
