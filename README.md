@@ -96,7 +96,7 @@ A cancel saves what each writer has stored, and takes back any commit by storing
 A device from before there were groups needs no conversion and no more memory, even if it was cut in the middle of a write. But once it has taken a group, an older version of this package may refuse it as `damaged`.
 
 ## What's proved
-The proofs run the real code on a model of the memory, for any geometry, any number of readers, and any order of writes, groups, steps and cancels.
+The proofs run the real code on a model of the memory, for any geometry, any number of readers, and any order of writes, groups, steps and cancels. proofs/README.md says where to start reading them.
 
 A *write* here is a single write or a group. A *stop* is a power cut, or a crash of the program with the power still on. It may come at any time once the device is formatted, even inside a step or a call. A write is *swapping* its sectors from its commit until it's done or canceled.
 

@@ -4,7 +4,8 @@
 part canceling, groups, reading, recovery, waiting, writing
 part proofs/cancel_stops, proofs/cancels, proofs/formatting, proofs/group_starts, proofs/group_steps
 part proofs/owners, proofs/progress, proofs/recovering, proofs/refusals, proofs/soundness
-part proofs/steps, proofs/stops, proofs/whole_groups, proofs/whole_writes
+part proofs/steps, proofs/stops, proofs/terms, proofs/unchanged, proofs/whole_groups
+part proofs/whole_writes
 
 import ./errors { Error }
 import ./layout { Geometry, Layout, header_size, log_incoming_at, log_sector_at, log_spare_at }

@@ -2,20 +2,6 @@ part of device
 
 // When a writer may wait, and why nobody waits forever.
 
-// Whether a reader is copying a block.
-spec fn is_pinned(device: Modeled, block: Int) -> Bool {
-  any r in 0..device.readers.size {
-    device.readers[r].stage == :copying and device.readers[r].block == block
-  }
-}
-
-// Whether a write to a sector has been committed, and isn't done.
-spec fn is_locked(device: Modeled, sector: Int) -> Bool {
-  any w in 0..device.writers.size {
-    is_committed(device.writers[w]) and device.writers[w].sector == sector
-  }
-}
-
 // The only two reasons to wait.
 spec fn is_held_up(device: Modeled, writer: Int) -> Bool {
   require 0 <= writer < device.writers.size
@@ -50,11 +36,6 @@ spec fn bytes_left(state: ReaderState) -> Int {
 // The same, for all the writes and reads that are under way. Only beginning another adds to it.
 spec fn work_left(device: Modeled) -> Int {
   device.writers.sum(state => moves_left(state)) + device.readers.sum(state => bytes_left(state))
-}
-
-spec fn is_at_rest(device: Modeled) -> Bool {
-  (every state in device.writers { is_free(state) })
-    and every state in device.readers { state.stage != :copying }
 }
 
 // Until everyone has finished, there's work left, and someone whose next step won't wait.

@@ -7,14 +7,6 @@ spec fn is_recoverable(memory: Model) -> Bool {
   has_words_in_range(memory) and claims_blocks_once(memory) and has_enough_saved(memory)
 }
 
-spec fn is_marked(word: u64) -> Bool { word >= follower_mark }
-
-spec fn unmarked(word: u64) -> Int {
-  if is_marked(word) { word - follower_mark } else { word }
-}
-
-spec fn spare_in(log: LogWords) -> Int { unmarked(log.spare.value) }
-
 spec fn has_words_in_range(memory: Model) -> Bool {
   memory.has_shape()
     and (every s in 0..memory.map.size { memory.map[s].value < memory.blocks.size })
@@ -116,37 +108,6 @@ spec fn is_due(memory: Model, sector: Int, block: Int) -> Bool {
     }
 }
 
-spec fn is_note_saved(log: LogWords) -> Bool {
-  log.sector.is_saved and log.incoming.is_saved and log.leader.is_saved
-}
-
-// The word hasn't been stored to, though it may have been flushed or saved.
-spec fn keeps_word(before: Word, after: Word) -> Bool {
-  after.value == before.value
-    and after.fallback == before.fallback
-    and (after.is_saved or not before.is_saved)
-}
-
-spec fn keeps_note(before: LogWords, after: LogWords) -> Bool {
-  keeps_word(before.sector, after.sector)
-    and keeps_word(before.incoming, after.incoming)
-    and keeps_word(before.leader, after.leader)
-}
-
-spec fn keeps_log(before: LogWords, after: LogWords) -> Bool {
-  keeps_note(before, after) and keeps_word(before.spare, after.spare)
-}
-
-spec fn keeps_blocks(before: Model, after: Model) -> Bool {
-  before.has_shape()
-    and after.has_shape()
-    and identical(before.layout, after.layout)
-    and every b in 0..before.blocks.size {
-      after.blocks[b].bytes == before.blocks[b].bytes
-        and (after.blocks[b].is_saved or not before.blocks[b].is_saved)
-    }
-}
-
 // Nothing is stored until the logs have been saved.
 spec fn is_partly_recovered(start: Model, now: Model) -> Bool {
   is_untouched(start, now) or is_partly_settled(start, now)
@@ -179,18 +140,6 @@ spec fn is_partly_settled(start: Model, now: Model) -> Bool {
         is_pending(start, w) and is_backed(start, w) and is_flip_of(start.logs[w], s, now.map[s])
       }
     }
-}
-
-// A writer as recovery makes it.
-spec fn is_fresh(state: WriterState, spare: Int) -> Bool {
-  state.stage == :idle
-    and state.sector == 0
-    and state.outgoing == 0
-    and state.bytes.is_empty()
-    and state.leader is none
-    and state.followers.is_empty()
-    and state.ready == 0
-    and state.spare == spare
 }
 
 // Whether a device is what a memory holds, with no swap left pending, and its table saved.

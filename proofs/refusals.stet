@@ -3,10 +3,6 @@ part of device
 // A call that names a writer, a reader or a sector that doesn't exist is refused, and changes
 // nothing. The other claims are about those that do exist.
 
-spec fn has_writer(device: Modeled, writer: Int) -> Bool { 0 <= writer < device.writers.size }
-spec fn has_reader(device: Modeled, reader: Int) -> Bool { 0 <= reader < device.readers.size }
-spec fn has_sector(device: Modeled, sector: Int) -> Bool { 0 <= sector < device.memory.map.size }
-
 pub fn refusing_a_write(edit device: Modeled, writer: Int, sector: Int, bytes: [u8]) {
   proved require is_sound(device), not (has_writer(device, writer) and has_sector(device, sector))
   claim never panics

@@ -2,8 +2,6 @@ part of device
 
 // What's true of a device between any two steps.
 
-pub type Modeled = Device<Model>
-
 spec fn is_sound(device: Modeled) -> Bool { is_consistent(device) and groups_are_in_step(device) }
 
 // This much is also true between the moves that make up a group's step.
@@ -15,43 +13,6 @@ spec fn is_consistent(device: Modeled) -> Bool {
     and needed_things_are_saved(device)
     and copies_are_faithful(device)
     and commits_are_ordered(device)
-}
-
-// What a sector holds.
-spec fn contents(device: Modeled, sector: Int) -> [u8] {
-  require is_in_range(device), 0 <= sector < device.memory.map.size
-
-  device.memory.blocks[Int(device.memory.map[sector].value)].bytes
-}
-
-// What a writer is writing.
-spec fn new_bytes(device: Modeled, writer: Int) -> [u8] {
-  require is_in_range(device), 0 <= writer < device.writers.size
-
-  state = device.writers[writer]
-  if state.stage == :copy_bytes { state.bytes } else { device.memory.blocks[state.spare].bytes }
-}
-
-// The block that a writer has and the map doesn't.
-spec fn owned(state: WriterState) -> Int {
-  if state.stage == :save_flip { state.outgoing } else { state.spare }
-}
-
-spec fn is_free(state: WriterState) -> Bool { state.stage is :idle | :canceled }
-
-spec fn is_committed(state: WriterState) -> Bool {
-  state.stage is :save_commit | :flip | :save_flip
-}
-
-spec fn is_preparing(state: WriterState) -> Bool {
-  state.stage is :copy_bytes | :note_swap | :save_block
-}
-
-// The leader of a writer's group. A writer that's in none counts as a group of one.
-spec fn leader_of(device: Modeled, writer: Int) -> Int {
-  require 0 <= writer < device.writers.size
-
-  if device.writers[writer].leader is some(leader) { leader } else { writer }
 }
 
 spec fn is_in_range(device: Modeled) -> Bool {
@@ -112,10 +73,6 @@ spec fn swaps_are_apart(device: Modeled) -> Bool {
         }
       }
     }
-}
-
-spec fn stays_below(word: Word, limit: Int) -> Bool {
-  word.value < limit and (word.is_saved or (word.fallback is some(value) and value < limit))
 }
 
 spec fn is_log_right(log: LogWords, state: WriterState) -> Bool {

@@ -4,45 +4,6 @@ part of device
 // leave the device sound, so the claims hold for any number of writers and readers, in any order.
 // A writer's move only keeps it consistent, and group_steps.stet builds whole steps from those.
 
-spec fn keeps_sectors(before: Modeled, after: Modeled, except: Int?) -> Bool {
-  is_in_range(before)
-    and is_in_range(after)
-    and identical(before.layout, after.layout)
-    and every s in 0..before.memory.map.size {
-      s == except or contents(after, s) == contents(before, s)
-    }
-}
-
-// Only one writer has moved, and each write that's still under way has the same bytes, sector and
-// leader.
-spec fn keeps_writes(before: Modeled, after: Modeled, mover: Int) -> Bool {
-  is_in_range(before)
-    and is_in_range(after)
-    and identical(before.layout, after.layout)
-    and (every w in 0..before.writers.size { w == mover or after.writers[w] == before.writers[w] })
-    and every w in 0..before.writers.size {
-      if not is_free(before.writers[w]) and not is_free(after.writers[w]) {
-        after.writers[w].sector == before.writers[w].sector
-          and after.writers[w].leader == before.writers[w].leader
-          and new_bytes(after, w) == new_bytes(before, w)
-      }
-    }
-}
-
-// No reader has been disturbed, and no block that one is copying has changed.
-spec fn keeps_reads(before: Modeled, after: Modeled) -> Bool {
-  is_in_range(before)
-    and is_in_range(after)
-    and identical(before.layout, after.layout)
-    and after.readers == before.readers
-    and every r in 0..before.readers.size {
-      state = before.readers[r]
-      if state.stage == :copying {
-        after.memory.blocks[state.block].bytes == before.memory.blocks[state.block].bytes
-      }
-    }
-}
-
 pub fn beginning_a_write(edit device: Modeled, writer: Size, sector: Size, bytes: [u8]) {
   proved require is_sound(device), writer < device.writers.size, sector < device.memory.map.size
   claim never panics
@@ -121,15 +82,6 @@ pub fn a_writers_move(edit device: Modeled, writer: Size, max_bytes: StepSize) -
   prove copies_are_faithful(device)
   prove commits_are_ordered(device)
   progress
-}
-
-spec fn can_write_at_once(device: Modeled, writer: Int, sector: Int, bytes: [u8]) -> Bool {
-  require 0 <= writer < device.writers.size
-
-  is_free(device.writers[writer])
-    and bytes.size == device.layout.geometry.sector_size
-    and not is_pinned(device, device.writers[writer].spare)
-    and not is_locked(device, sector)
 }
 
 // `write` begins with this, and `write_group` with one for each part.

@@ -57,15 +57,6 @@ spec fn holds_parts(start: Modeled, now: Modeled, parts: [Part]) -> Bool {
     }
 }
 
-// No reader has been disturbed, and no writer but the parts'.
-spec fn keeps_others(start: Modeled, now: Modeled, parts: [Part]) -> Bool {
-  keeps_reads(start, now) and every w in 0..start.writers.size {
-    (now.writers[w] == start.writers[w]
-        and (is_free(start.writers[w]) or new_bytes(now, w) == new_bytes(start, w)))
-      or any part in parts { Int(part.writer) == w }
-  }
-}
-
 // Whether `now` is a point on the way through `write_group`, from the device `start`.
 spec fn is_group_on_the_way(start: Modeled, now: Modeled, parts: [Part]) -> Bool {
   is_sound(now)
