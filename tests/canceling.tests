@@ -1,6 +1,7 @@
 import untearable { Device, Part, Writer }
 import ./helpers { TestDevice, after_each_cut, all, all_contents, contents, formatted, four }
-import ./helpers { holding, owns_each_block_once, payment, run_writer, write_in_steps }
+import ./helpers { holding, owns_each_block_once, payment, run_writer, steps_to_commit }
+import ./helpers { write_in_steps }
 
 // The device itself, and what recovery makes of it after a crash and after each power cut.
 fn now_and_after_each_stop(device: TestDevice) -> List<TestDevice> {
@@ -72,7 +73,7 @@ test "the writers of a group that's canceled before its first step can change pl
 test "canceling a write that waits for a swap doesn't disturb that swap" {
   var device = formatted(four)
   device.begin_write(Writer(2), 0, all(1))
-  for _ in 0..4 { _ = device.step_writer(Writer(2), max_bytes: 16) }
+  for _ in 0..steps_to_commit { _ = device.step_writer(Writer(2), max_bytes: 16) }
   device.begin_write(Writer(3), 0, all(2))
   expect run_writer(edit device, Writer(3)) == :waiting
   expect device.cancel_write(Writer(3))

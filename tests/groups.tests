@@ -1,8 +1,8 @@
 import random
 import untearable { Device, Error, Geometry, Part, Writer }
-import ./helpers { TestDevice, all, all_contents, formatted, four, holding, owns_each_block_once }
-import ./helpers { after_each_cut, expect_working, mapped_blocks, payment, run_writer, save_word }
-import ./helpers { seventy, spare_blocks }
+import ./helpers { TestDevice, after_each_cut, all, all_contents, expect_working, formatted, four }
+import ./helpers { holding, mapped_blocks, owns_each_block_once, payment, run_writer, save_word }
+import ./helpers { seventy, spare_blocks, steps_in_a_write, steps_to_commit, take_steps }
 
 fn part(writer: Int, sector: Int, size: Size = 16) -> Part {
   Part { writer: Writer(writer), sector, bytes: seventy[..size] }
@@ -145,7 +145,7 @@ test "a group that waits for one sector's swap leaves its other sector free" {
   swapped = each(0, 1)
   var device = formatted(four)
   device.begin_write(Writer(2), swapped, all(3))
-  for _ in 0..each(4..=6) { _ = device.step_writer(Writer(2)) }
+  take_steps(edit device, Writer(2), each(steps_to_commit..steps_in_a_write))
   expect_to_wait(edit device)
 
   device.begin_group(payment())
@@ -244,10 +244,10 @@ test "a group of any size waits just while one of its sectors is being swapped" 
   var sectors = List.filled_by(2 * count + 1, sector => sector), is_held_up = false
   rng.shuffle(edit sectors)
   for other in 0..3 {
-    steps = rng.between(0, 7)  // A single write commits in its fourth, and is done in its seventh.
+    steps = rng.between(0, steps_in_a_write)
     device.begin_write(Writer(count + other), sectors[other], all(3))
-    for _ in 0..steps { _ = device.step_writer(Writer(count + other)) }
-    if 4 <= steps < 7 and sectors[other] < count { is_held_up = true }
+    take_steps(edit device, Writer(count + other), steps)
+    if steps_to_commit <= steps < steps_in_a_write and sectors[other] < count { is_held_up = true }
   }
 
   var parts = List.filled_by(count, at => part(at, at)), at_once = copy device

@@ -1,4 +1,4 @@
-import untearable { Device, Geometry, Part, Progress, SimulatedMemory, Writer }
+import untearable { Device, Geometry, Memory, Part, Progress, SimulatedMemory, Writer }
 
 pub type TestDevice = Device<SimulatedMemory>
 
@@ -8,14 +8,20 @@ pub const small = Geometry { sector_size: 16, sectors: 3, writers: 2 }
 // This has room for two groups of two.
 pub const four = Geometry { sector_size: 16, sectors: 4, writers: 4 }
 
+pub const ann = Writer(0)
+pub const bo = Writer(1)
+
+// If each step may copy a whole sector, a single write stores its commit in its fourth step, and
+// `payment` in its seventh. The next three steps save the commit, flip, and save the flip.
+pub const steps_to_commit = 4
+pub const steps_to_commit_payment = 7
+pub const steps_in_a_write = steps_to_commit + 3
+
 pub const seventy = [u8(70); 16]
 pub const eighty = [u8(80); 16]
 
 pub fn payment() -> List<Part> {
-  [
-    Part { writer: Writer(0), sector: 0, bytes: seventy },
-    Part { writer: Writer(1), sector: 1, bytes: eighty },
-  ]
+  [Part { writer: ann, sector: 0, bytes: seventy }, Part { writer: bo, sector: 1, bytes: eighty }]
 }
 
 pub fn formatted(geometry: Geometry = small) -> TestDevice {
@@ -42,6 +48,10 @@ pub fn save_word(edit memory: SimulatedMemory, at: Int, word: u64) {
   memory.store(at, word)
   memory.flush(at, 8)
   memory.fence()
+}
+
+pub fn take_steps<M: Memory>(edit device: Device<M>, writer: Writer, steps: Int) {
+  for _ in 0..steps { _ = device.step_writer(writer) }
 }
 
 pub fn expect_working(edit device: TestDevice, writer: Writer, steps: Int) {

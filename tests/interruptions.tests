@@ -2,11 +2,9 @@
 
 import random
 import untearable { Device, Geometry, Memory, SimulatedMemory, Writer, is_formatted }
-import ./helpers { after_each_cut, all, all_contents, formatted, owns_each_block_once, small }
-import ./helpers { four, holding, payment, save_word }
-
-const ann = Writer(0)
-const bo = Writer(1)
+import ./helpers { after_each_cut, all, all_contents, ann, bo, formatted, four, holding }
+import ./helpers { owns_each_block_once, payment, save_word, small, steps_in_a_write }
+import ./helpers { steps_to_commit, steps_to_commit_payment, take_steps }
 
 // Keeps a copy of the memory from before each operation.
 type Recorder { now: SimulatedMemory, earlier: List<SimulatedMemory> = [], fences: Int = 0 }
@@ -107,19 +105,22 @@ test "a write that's stopped leaves the old sector or the new one, and that last
 
 test "a recovery that's stopped doesn't tear the writes of two writers who crashed" {
   var device = formatted()
-  steps = [each(3..=7), each(3..=7)]
+  steps = [
+    each(steps_to_commit - 1..=steps_in_a_write),
+    each(steps_to_commit - 1..=steps_in_a_write),
+  ]
   for sector, writer in [ann, bo] {
     device.begin_write(writer, sector, all(1))
-    for _ in 0..steps[sector] { _ = device.step_writer(writer) }
+    take_steps(edit device, writer, steps[sector])
   }
 
   for memory in after_each_stop(Device.recover(Recorder { now: device.into_memory() }).memory) {
     sectors = lasting_contents(memory)
     expect sectors[2] == all(0)
     for sector, taken in steps {
-      // The fourth step stores the commit, and the fifth saves it.
-      expect (sectors[sector] == all(0) and taken <= 4)
-        or (sectors[sector] == all(1) and taken >= 4)
+      // A commit that's been stored but not saved may go either way.
+      expect (sectors[sector] == all(0) and taken <= steps_to_commit)
+        or (sectors[sector] == all(1) and taken >= steps_to_commit)
     }
   }
 }
@@ -134,10 +135,11 @@ test "a single write takes three fences, and a group takes three for each part" 
 }
 
 test "a cancel takes a fence for each part, or two once it has committed" {
-  (steps, fences) = each((0, 2), (6, 2), (7, 4), (8, 4))
+  commit = steps_to_commit_payment
+  (steps, fences) = each((0, 2), (commit - 1, 2), (commit, 4), (commit + 1, 4))
   var device = Device.recover(Recorder { now: formatted(four).into_memory() })
   device.begin_group(payment())
-  for _ in 0..steps { _ = device.step_writer(ann) }
+  take_steps(edit device, ann, steps)
   at_first = device.memory.fences
   expect device.cancel_write(ann) and device.memory.fences == at_first + fences
 }
@@ -200,7 +202,7 @@ test "a group that's stopped is whole or absent, even if its recovery is stopped
 }
 
 test "a cancel that's stopped leaves a write whole or absent, and absent once it has returned" {
-  (parts, steps_to_flip) = each((1, 5), (2, 8))
+  (parts, commit) = each((1, steps_to_commit), (2, steps_to_commit_payment))
   (unpaid, paid) = (holding([100, 50, 0, 0]), holding([70, if parts == 2 { 80 } else { 50 }, 0, 0]))
   var start = formatted(four)
 
@@ -209,7 +211,7 @@ test "a cancel that's stopped leaves a write whole or absent, and absent once it
 
   var device = Device.recover(Recorder { now: with_balances(start.into_memory()) })
   device.begin_group(payment()[..parts])
-  for _ in 0..each(0..=steps_to_flip) { _ = device.step_writer(ann) }
+  take_steps(edit device, ann, each(0..=commit + 1))
   operations = device.memory.earlier.size
   expect device.cancel_write(ann)
 

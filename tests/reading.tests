@@ -1,8 +1,5 @@
 import untearable { Reader, Writer }
-import ./helpers { TestDevice, all, contents, formatted, four, run_writer, write_in_steps }
-
-const ann = Writer(0)
-const bo = Writer(1)
+import ./helpers { TestDevice, all, ann, bo, contents, formatted, four, run_writer, write_in_steps }
 
 // Adds a reader, and has it copy the first half of sector 0.
 fn halfway_reader(edit device: TestDevice) -> Reader {

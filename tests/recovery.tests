@@ -1,14 +1,8 @@
 import random
 import untearable { Device, Geometry, Memory, SimulatedMemory, Writer }
-import ./helpers { TestDevice, after_each_cut, all, all_contents, contents, formatted }
-import ./helpers { owns_each_block_once, save_word, small, write_in_steps }
-
-const ann = Writer(0)
-const bo = Writer(1)
-
-// With a whole sector copied in the first step, the commit is stored by the fourth.
-const steps_to_commit = 4
-const steps_in_a_write = 7
+import ./helpers { TestDevice, after_each_cut, all, all_contents, ann, bo, contents, formatted }
+import ./helpers { owns_each_block_once, save_word, steps_in_a_write, steps_to_commit, take_steps }
+import ./helpers { write_in_steps }
 
 // Ann is partway through changing sector 1 from ones to twos, in a spare that held nines.
 fn partway(steps: Int) -> TestDevice {
@@ -17,7 +11,7 @@ fn partway(steps: Int) -> TestDevice {
   write_in_steps(edit device, bo, 1, all(1))
   write_in_steps(edit device, ann, 2, all(3))
   device.begin_write(ann, 1, all(2))
-  for _ in 0..steps { _ = device.step_writer(ann) }
+  take_steps(edit device, ann, steps)
   device
 }
 

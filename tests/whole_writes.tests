@@ -1,9 +1,6 @@
 import untearable { Device, Writer }
-import ./helpers { after_each_cut, all, all_contents, contents, formatted, owns_each_block_once }
-import ./helpers { run_writer }
-
-const ann = Writer(0)
-const bo = Writer(1)
+import ./helpers { after_each_cut, all, all_contents, ann, bo, contents, formatted }
+import ./helpers { owns_each_block_once, run_writer, steps_in_a_write, steps_to_commit, take_steps }
 
 test "a cut anywhere inside a write leaves the old sector or the new one" {
   var start = formatted()
@@ -45,7 +42,7 @@ test "a write is refused while a reader has its spare" {
 test "a write is refused while another writer is swapping its sector" {
   var device = formatted()
   device.begin_write(bo, 0, all(1))
-  for _ in 0..each(4..=6) { _ = device.step_writer(bo) }
+  take_steps(edit device, bo, each(steps_to_commit..steps_in_a_write))
   expect device.write(ann, 0, all(2)) fails :would_wait
   expect device.write(bo, 1, all(2)) fails :busy
   device.write(ann, 1, all(3))

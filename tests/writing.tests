@@ -1,9 +1,6 @@
 import untearable { Device, Error, Geometry, Writer }
-import ./helpers { all, all_contents, contents, formatted, owns_each_block_once, run_writer }
-import ./helpers { TestDevice, four, save_word, small, write_in_steps }
-
-const ann = Writer(0)
-const bo = Writer(1)
+import ./helpers { TestDevice, all, all_contents, ann, bo, contents, formatted, four }
+import ./helpers { owns_each_block_once, run_writer, save_word, steps_in_a_write, write_in_steps }
 
 test "each write swaps the writer's spare with the sector's block" {
   var device = formatted()
@@ -31,7 +28,8 @@ test "a sector reads as old until its flip, in steps of any size" {
   bytes = List.filled_by(16, i => u8(i + 1))
   var device = formatted()
   device.begin_write(ann, 0, bytes)
-  for _ in 0..copy_steps + 5 {
+  steps = steps_in_a_write + copy_steps - 1
+  for _ in 1..steps {
     expect contents(device, 0) == all(0)
     expect device.step_writer(ann, max_bytes) == :working and owns_each_block_once(device)
   }
