@@ -1,17 +1,13 @@
 import untearable { Device, Part, Writer }
-import ./helpers { TestDevice, after_each_cut, all, all_contents, contents, formatted, four }
-import ./helpers { holding, owns_each_block_once, payment, run_writer, steps_to_commit }
-import ./helpers { write_in_steps }
+import ./helpers { TestDevice, after_each_cut, after_each_stop, all, all_contents, contents }
+import ./helpers { formatted, four, holding, owns_each_block_once, payment, run_writer }
+import ./helpers { spare_blocks, steps_to_commit, write_in_steps }
 
-// The device itself, and what recovery makes of it after a crash and after each power cut.
-fn now_and_after_each_stop(device: TestDevice) -> List<TestDevice> {
-  memories = after_each_cut(device.memory) + [device.memory]
-  memories.map(memory => Device.recover(memory)) + [device]
-}
-
+// The sectors hold these bytes now. A recovery from any stop keeps them, and the writers' spares.
 fn expect_to_last(device: TestDevice, bytes: [u8]) {
-  for after in now_and_after_each_stop(device) {
+  for after in after_each_stop(device.memory).map(memory => Device.recover(memory)) + [device] {
     expect all_contents(after) == holding(bytes) and owns_each_block_once(after)
+    expect spare_blocks(after) == spare_blocks(device)
   }
 }
 
@@ -80,9 +76,8 @@ test "canceling a write that waits for a swap doesn't disturb that swap" {
 
   for _ in 0..2 { expect device.step_writer(Writer(2)) == :working }
   expect device.step_writer(Writer(2)) == :done
-  for after in now_and_after_each_stop(device) {
-    expect contents(after, 0) == all(1) and after.spare_of(Writer(3)) == 7
-  }
+  expect device.spare_of(Writer(3)) == 7
+  expect_to_last(device, [1, 0, 0, 0])
 }
 
 test "a writer with nothing to do has nothing to cancel, and one that doesn't exist is refused" {

@@ -94,3 +94,10 @@ pub fn after_each_cut(memory: SimulatedMemory) -> List<SimulatedMemory> {
     after
   })
 }
+
+// The same, and the memory as it is, which is what a crash leaves.
+pub fn after_each_stop(memory: SimulatedMemory) -> List<SimulatedMemory> {
+  var memories = after_each_cut(memory)
+  memories.push_unique(memory)
+  memories
+}

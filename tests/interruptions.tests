@@ -2,8 +2,8 @@
 
 import random
 import untearable { Device, Geometry, Memory, SimulatedMemory, Writer, is_formatted }
-import ./helpers { after_each_cut, all, all_contents, ann, bo, formatted, four, holding }
-import ./helpers { owns_each_block_once, payment, save_word, small, steps_in_a_write }
+import ./helpers { after_each_cut, after_each_stop, all, all_contents, ann, bo, formatted, four }
+import ./helpers { holding, owns_each_block_once, payment, save_word, small, steps_in_a_write }
 import ./helpers { steps_to_commit, steps_to_commit_payment, take_steps }
 
 // Keeps a copy of the memory from before each operation.
@@ -36,10 +36,14 @@ Recorder is Memory {
   }
 }
 
-// Each memory that a crash or a cut could have left, at any point of the recording.
-fn after_each_stop(recorder: Recorder) -> List<SimulatedMemory> {
-  crashes = recorder.earlier + [recorder.now]
-  Set.of(crashes + crashes.flat_map(after_each_cut)).keys()
+// Each memory that a crash or a cut could have left, at any point from an operation on.
+fn Recorder.stops(self, first_operation: Size = 0) -> List<SimulatedMemory> {
+  points = @earlier[first_operation..] + [@now]
+  Set.of(points.flat_map(after_each_stop)).keys()
+}
+
+fn recover_recording(take memory: SimulatedMemory) -> Device<Recorder> {
+  Device.recover(Recorder { now: memory })
 }
 
 // Recovers a memory, and checks that no later cut can take back the sectors that it shows.
@@ -56,7 +60,7 @@ fn lasting_contents(memory: SimulatedMemory) -> List<List<u8>> {
 test "a format that's stopped leaves no device, or one that lasts" {
   recorder =
     Device.format(Recorder { now: SimulatedMemory(small.memory_size()) }, small).into_memory()
-  devices = after_each_stop(recorder).filter(memory => is_formatted(memory))
+  devices = recorder.stops().filter(memory => is_formatted(memory))
   for memory in devices { expect lasting_contents(memory) == [all(0), all(0), all(0)] }
 
   // If the program died between storing the magic and saving it, recovery has to save it.
@@ -96,10 +100,10 @@ test "formats that are stopped one after another never mix two devices" (seed: u
 test "a write that's stopped leaves the old sector or the new one, and that lasts" {
   var start = formatted()
   start.write(ann, 1, all(1))
-  var device = Device.recover(Recorder { now: start.into_memory() })
+  var device = recover_recording(start.into_memory())
   device.write(ann, 1, all(2))
 
-  outcomes = Set.of(after_each_stop(device.memory).map(memory => lasting_contents(memory))).keys()
+  outcomes = Set.of(device.memory.stops().map(memory => lasting_contents(memory))).keys()
   expect outcomes.sorted() == [[all(0), all(1), all(0)], [all(0), all(2), all(0)]]
 }
 
@@ -114,7 +118,7 @@ test "a recovery that's stopped doesn't tear the writes of two writers who crash
     take_steps(edit device, writer, steps[sector])
   }
 
-  for memory in after_each_stop(Device.recover(Recorder { now: device.into_memory() }).memory) {
+  for memory in recover_recording(device.into_memory()).memory.stops() {
     sectors = lasting_contents(memory)
     expect sectors[2] == all(0)
     for sector, taken in steps {
@@ -126,7 +130,7 @@ test "a recovery that's stopped doesn't tear the writes of two writers who crash
 }
 
 test "a single write takes three fences, and a group takes three for each part" {
-  var device = Device.recover(Recorder { now: formatted(four).into_memory() })
+  var device = recover_recording(formatted(four).into_memory())
   at_first = device.memory.fences
   device.write_group(payment())
   expect device.memory.fences == at_first + 6
@@ -137,7 +141,7 @@ test "a single write takes three fences, and a group takes three for each part" 
 test "a cancel takes a fence for each part, or two once it has committed" {
   commit = steps_to_commit_payment
   (steps, fences) = each((0, 2), (commit - 1, 2), (commit, 4), (commit + 1, 4))
-  var device = Device.recover(Recorder { now: formatted(four).into_memory() })
+  var device = recover_recording(formatted(four).into_memory())
   device.begin_group(payment())
   take_steps(edit device, ann, steps)
   at_first = device.memory.fences
@@ -148,7 +152,7 @@ test "a cancel takes a fence for each part, or two once it has committed" {
 // `third`. It's stopped after each operation, and so is each recovery from that.
 fn stop_the_payment(take start: SimulatedMemory, third: u8, in_one_call: Bool) {
   (unpaid, paid) = (holding([100, 50, third, 0]), holding([70, 80, third, 0]))
-  var device = Device.recover(Recorder { now: start })
+  var device = recover_recording(start)
 
   // Once the payment has been read, no stop from then on may lose it.
   var shown_at = Int.max_value()
@@ -166,8 +170,8 @@ fn stop_the_payment(take start: SimulatedMemory, third: u8, in_one_call: Bool) {
 
   var outcomes = Set<List<List<u8>>>()
   for operations, crash in device.memory.earlier + [device.memory.now] {
-    for stop in after_each_stop(Recorder { now: crash }) {
-      for again in after_each_stop(Device.recover(Recorder { now: stop }).memory) {
+    for stop in after_each_stop(crash) {
+      for again in recover_recording(stop).memory.stops() {
         sectors = lasting_contents(again)
         expect sectors == paid or (sectors == unpaid and operations < shown_at)
         expect_next_write_to_leave(sectors, again)
@@ -209,24 +213,21 @@ test "a cancel that's stopped leaves a write whole or absent, and absent once it
   // This leaves a follower's mark in the log of the writer who leads next.
   if each(false, true) { start.write_group(payment().reversed()) }
 
-  var device = Device.recover(Recorder { now: with_balances(start.into_memory()) })
+  var device = recover_recording(with_balances(start.into_memory()))
   device.begin_group(payment()[..parts])
   take_steps(edit device, ann, each(0..=commit + 1))
   operations = device.memory.earlier.size
   expect device.cancel_write(ann)
 
-  cancel = Recorder { now: device.memory.now, earlier: device.memory.earlier[operations..] }
-  for stop in after_each_stop(cancel) {
-    for again in after_each_stop(Device.recover(Recorder { now: stop }).memory) {
+  for stop in device.memory.stops(first_operation: operations) {
+    for again in recover_recording(stop).memory.stops() {
       sectors = lasting_contents(again)
       expect sectors == paid or sectors == unpaid
       expect_next_write_to_leave(sectors, again)
     }
   }
 
-  for stop in after_each_stop(Recorder { now: device.memory.now }) {
-    expect lasting_contents(stop) == unpaid
-  }
+  for stop in after_each_stop(device.memory.now) { expect lasting_contents(stop) == unpaid }
 }
 
 // The version before groups formatted a memory of 255s. It lost power once the commit of writer 1's
