@@ -1,5 +1,5 @@
 import untearable { Device, Geometry, SimulatedMemory, is_formatted }
-import ./helpers { all, all_contents, contents, formatted, save_word, small }
+import ./helpers { all_contents, contents, formatted, save_word, small }
 
 fn full_of_junk(size: Size) -> SimulatedMemory {
   var memory = SimulatedMemory(size)
@@ -62,11 +62,4 @@ test "a memory that can't hold the device is refused" {
 test "a caller can ask whether a memory is formatted" {
   expect is_formatted(formatted().memory)
   expect not is_formatted(full_of_junk(each(0, 8, 336)))
-}
-
-test "a read needs a real sector and room for exactly that" {
-  device = formatted()
-  var bytes = all(0), wrong = List.filled(each(0, 15, 17), u8(0))
-  expect device.read(each(-1, 3), edit bytes) fails :no_such_sector
-  expect device.read(0, edit wrong) fails :wrong_size
 }

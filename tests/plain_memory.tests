@@ -115,7 +115,7 @@ test "the same changes are at risk as in a plain memory, and in the same order" 
   compare(memory_size: each(136, 1024, 4104), operations: 1500, seed: seed)
 }
 
-test "that's still so for writes after one of a whole megabyte" {
+test "a cut matches a plain memory's, after a write of a whole megabyte and then another" {
   size = (1 << 20) + 64
   var rng = random.new(1), memory = SimulatedMemory(size), plain = PlainMemory(bytes_of(memory))
   for bytes in [rng.bytes(size), rng.bytes(100)] {
@@ -129,7 +129,7 @@ test "that's still so for writes after one of a whole megabyte" {
   expect bytes_of(memory) == plain.after_cut(2)
 }
 
-test "that's still so with tens of thousands of changes at risk" {
+test "a simulated memory matches a plain one with tens of thousands of changes at risk" {
   set_time_limit(120s)
   compare(memory_size: 400_000, operations: 1500, seed: each(1, 2, 3))
 }

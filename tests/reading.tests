@@ -9,6 +9,18 @@ fn halfway_reader(edit device: TestDevice) -> Reader {
   reader
 }
 
+test "a read needs a real sector and room for exactly that" {
+  device = formatted()
+  var bytes = all(0), wrong = List.filled(each(0, 15, 17), u8(0))
+  expect device.read(each(-1, 3), edit bytes) fails :no_such_sector
+  expect device.read(0, edit wrong) fails :wrong_size
+}
+
+test "a read is refused for its size before its sector" {
+  var short = [u8(0); 15]
+  expect formatted(four).read(4, edit short) fails :wrong_size
+}
+
 test "a reader copies a sector in steps of any size, and shows it only when it's whole" {
   (max_bytes, steps) = each((1, 16), (3, 6), (8, 2), (16, 1), (Int.max_value(), 1))
   bytes = List.filled_by(16, i => u8(i + 1))
