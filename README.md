@@ -132,7 +132,7 @@ A *write* here is a single write or a group. A *stop* is a power cut, or a crash
 ## What's only tested
 - `SimulatedMemory`, which is compared with a plain version of it, and that both models allow whatever it does.
 - That payments add up when the caller holds their sectors and writers, as described above.
-- That a waiting step stays cheap, and that `SimulatedMemory` stays fast with many changes at risk. test/stalls.stet times both.
+- That a waiting step stays cheap, and that `SimulatedMemory` stays fast with many changes at risk. The scripts in test/ time both.
 - A crash in the middle of `format` with the power still on, and opening a device whose format was cut off after its last store.
 - The refusals of damaged headers, logs and map entries, that a damaged entry stops no write that doesn't name its sector, and that a group that finds one is given up whole, and then has nothing to cancel. There are no checksums, so damage that leaves a number in range usually goes unnoticed, and can give or overwrite the wrong sector.
 - That recovery's own time and memory don't grow with the number of sectors or their size.
