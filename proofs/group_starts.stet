@@ -42,8 +42,8 @@ pub fn checking_a_group(device: Modeled, parts: [Part]) fails Error {
 spec fn has_begun(start: Modeled, now: Modeled, parts: [Part], count: Int, stage: Stage) -> Bool {
   is_sound(now)
     and keeps_sectors(start, now, none)
-    and keeps_others(start, now, parts)
     and 0 <= count <= parts.size
+    and keeps_others(start, now, parts[..count])
     and every i in 0..count {
       w = Int(parts[i].writer)
       has_writer(now, w)
