@@ -1,8 +1,11 @@
 # untearable
 
-Makes whole-sector writes atomic on persistent memory that promises it for only eight bytes. After a power cut, each sector is entirely old or entirely new, a group of sectors has changed together or not at all, and recovery takes microseconds however large the device is.
+This package is for a program, such as a database, that needs each sector to be written completely or not at all, on persistent memory that promises that for only eight bytes. It turns such a memory into a *device* of sectors. After a power cut, each sector is entirely old or entirely new, and a group of sectors has changed together or not at all. Recovery reads only a small log for each writer, however many sectors there are.
 
-Add this folder to a Stet program with `stet add DIR acme/untearable`, and then:
+Those promises are [proved](#whats-proved), on a model of the memory. The simulated memory, the handling of damage and the speed are [only tested](#whats-only-tested).
+
+## Writing a sector
+Add this folder to a Stet program with `stet add DIR acme/untearable`. Format a memory once, and open it with `Device.recover` from then on. Each write names one of the device's *writers*, which can have one write under way at a time. `write` does it all in one call, and `begin_write` lets you take it in steps.
 
 ```stet
 import acme/untearable { Device, Geometry, SimulatedMemory, Writer }
@@ -25,23 +28,56 @@ fn main() {
 }
 ```
 
-A payment changes two sectors, so write it as a *group*, with a writer for each:
+## Making a payment
+A payment changes two sectors, so write it as a *group*, with a writer for each. `write_group` does that in one call. This program takes its payment in steps instead, so that it can cut the power partway through.
 
 ```stet
 import acme/untearable { Device, Geometry, Part, SimulatedMemory, Writer }
 
+// Each account's balance is in a sector of its own.
+const ann = 3
+const bo = 9
+
+fn balance(device: Device<SimulatedMemory>, account: Int) -> u64 {
+  var bytes = [u8(0); 8]
+  device.read(account, edit bytes)
+  bytes.load_le64(0)
+}
+
 fn main() {
   geometry = Geometry { sector_size: 8, sectors: 1000, writers: 2 }
   var device = Device.format(SimulatedMemory(geometry.memory_size()), geometry)
-  device.write(Writer(0), 3, u64(500).le_bytes())
 
-  // Move 300 from account 3 to account 9. No power cut can leave one change without the other.
-  // Nothing else may write to either account, from reading the balances until this returns.
+  // Once this returns, both balances will outlast any power cut.
   device.write_group([
-    Part { writer: Writer(0), sector: 3, bytes: u64(200).le_bytes() },
-    Part { writer: Writer(1), sector: 9, bytes: u64(300).le_bytes() },
+    Part { writer: Writer(0), sector: ann, bytes: u64(500).le_bytes() },
+    Part { writer: Writer(1), sector: bo, bytes: u64(100).le_bytes() },
   ])
+
+  // Ann pays Bo 300, which takes ten steps. The power goes after six, and next time after eight.
+  for steps in [6, 8] {
+    // Nothing else may write to either account, from here until the payment has ended.
+    (anns, bos) = (balance(device, ann) - 300, balance(device, bo) + 300)
+    device.begin_group([
+      Part { writer: Writer(0), sector: ann, bytes: anns.le_bytes() },
+      Part { writer: Writer(1), sector: bo, bytes: bos.le_bytes() },
+    ])
+
+    for _ in 0..steps { _ = device.step_writer(Writer(0)) }
+    var memory = device.into_memory()
+    memory.cut_power(seed: 42)
+
+    device = Device.recover(memory)
+    Console.print("Cut after step {steps}: Ann {balance(device, ann)}, Bo {balance(device, bo)}")
+  }
 }
+```
+
+The first try is lost whole. The second had been committed, so recovery finishes it:
+
+```text
+Cut after step 6: Ann 500, Bo 100
+Cut after step 8: Ann 200, Bo 400
 ```
 
 **The device doesn't lock a payment's sectors, so you have to.** Of two writes that share a sector, the one that commits last wins it, and both say `done`. So two overlapping payments of 300 from an account of 500 both go through, and leave 800 in all. You must keep other writes off a payment's sectors, from reading the balances until the payment is done or canceled. That includes writes that were begun earlier, so let those end before you read.
@@ -96,6 +132,8 @@ A cancel saves what each writer has stored, and takes back any commit by storing
 A device from before there were groups needs no conversion and no more memory, even if it was cut in the middle of a write. But once it has taken a group, an older version of this package may refuse it as `damaged`.
 
 ## What's proved
+If your memory keeps the promises in memory.stet and isn't damaged, you can rely on these things. No power cut or crash tears a sector, splits a group, or takes back a write that was done or could be read. A write that was reported canceled never takes effect. A read gives one whole version of its sector. Once nobody begins more work, everyone who keeps stepping finishes.
+
 The proofs run the real code on a model of the memory, for any geometry, any number of readers, and any order of writes, groups, steps and cancels. proofs/README.md says where to start reading them.
 
 A *write* here is a single write or a group. A *stop* is a power cut, or a crash of the program with the power still on. It may come at any time once the device is formatted, even inside a step or a call. A write is *swapping* its sectors from its commit until it's done or canceled.
@@ -142,17 +180,28 @@ A *write* here is a single write or a group. A *stop* is a power cut, or a crash
 The tests also try every order of steps, with every outcome of a cut after each one, for two or three writers and a reader, for a group among single writes, and for two groups that share their sectors. They do so with a cancel at any point too, for a group among single writes and for two groups that share their writers.
 
 ## Speed
-bench/main.stet times random sectors of a 1 GiB device with four writers. It uses plain RAM on a noisy machine, so these are rough, and leave out the three fences that each write waits for on real memory.
+An ordinary write or read costs up to two or three times as much as copying its sector, and a small group about as much as its parts would singly. Cancels are cheap: even one of 65,536 parts takes under a millisecond.
 
 | Sector | A copy that could tear | `write` | `read` | `recover` |
 |-|-|-|-|-|
 | 512 bytes | 0.05 µs | 0.13 µs | 0.12 µs | under 10 µs |
 | 4,096 bytes | 0.35 µs | 0.4 µs | 0.6 µs | under 10 µs |
 
-A write looks at each writer and reader, so with 1,024 writers the smaller one takes about 1.3 µs.
+bench/main.stet timed these on random sectors of a 1 GiB device with four writers. It uses plain RAM on a noisy machine, so they're rough, and leave out the three fences that each write waits for on real memory.
 
-A group takes about as long as its parts would singly, or about twice that with very many writers. So a large one's time grows with the square of its size. With sectors of 4,096 bytes, one of 1,024 parts takes 1.2 ms, and one of 65,536 takes 6 s. Canceling the larger takes under a millisecond.
+### What to avoid
+| Avoid | Why | For example |
+|-|-|-|
+| Far more writers or readers than you need | Each write looks at all of them. | With 1,024 writers, a write of 512 bytes takes 1.3 µs. |
+| Groups of many thousands of parts | Each part needs a writer, and then takes up to twice as long as it would singly. So the time grows with the square of the group's size. | With sectors of 4,096 bytes, 1,024 parts take 1.2 ms, and 65,536 take 6 s. |
+| Stepping all of a large group's writers in turn while it waits. Step it by just one. | Each step that waits looks at every writer and every part, which takes up to 8 µs with 4,096 of each. | Behind a single write of 512 bytes, 4,096 parts take up to 80 ms, and 65,536 take up to 35 s. |
 
-A large group's step that waits looks at each writer and each part once, which takes up to 8 µs with 4,096 of each. That adds up if you step all of its writers in turn while it waits for a single write. With sectors of 512 bytes, such a group takes 15 to 80 ms in all, depending on which sector they share. One of 65,536 parts takes 6 to 35 s, so step that by just one of its writers.
+### On `SimulatedMemory`
+A write of 4,096 bytes takes about 1.4 µs, and is about as fast after a crash as after a cut. The memory has to remember each change that's at risk, so these are slower:
 
-On `SimulatedMemory`, a write of 4,096 bytes takes about 1.4 µs, or about 18 µs with 1,024 writers partway through their steps. It's about as fast after a crash as after a cut, and recovering from a crash of those writers takes 2 ms. A group of 4,096 such parts takes 25 ms in steps. In one call it takes 90 ms, since all of its changes are at risk at once, and the memory has to remember them. A flush still passes over the other unflushed changes in its own cache lines, so sectors that share a line slow down after many crashes with no cut: a write of 8 bytes took 2 µs after 100 crashes of 64 writers. A write or a group that has more than half a megabyte at risk takes two or three times as long for each byte.
+| What's slower | By how much |
+|-|-|
+| Many writers partway through their steps | With 1,024 of them, that write takes 18 µs, and recovering from their crash takes 2 ms. |
+| A write or a group with more than half a megabyte at risk | Each byte takes two or three times as long. |
+| A large group in one call, since all of it is at risk at once | 4,096 parts of 4,096 bytes take 90 ms, against 25 ms in steps. |
+| Sectors that share a cache line, after many crashes with no cut, since a flush passes over the other unflushed changes in its lines | A write of 8 bytes takes 2 µs after 100 crashes of 64 writers. |
