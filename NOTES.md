@@ -31,6 +31,6 @@ A *write* here is a single write or a group.
 - A writer whose steps fail, after a cancel or damage, goes on failing if its next write is refused.
 
 ### Damage
-- A number that's out of range in the header, a log or a map entry is reported as `damaged`, and so are two logs with one spare. A header that describes more than the memory holds gives `too_small`. Other damage needn't be noticed or survived.
+- A number that's out of range in the header, a log or a map entry is reported as `damaged`, and so are two logs with one spare. A header that describes more than the memory holds gives `too_small`, and one whose first word is damaged gives `not_formatted`. Other damage needn't be noticed or survived.
 - A damaged map entry fails only the reads of its own sector, and the writes that name it. A write that finds one at its commit is given up, and none of its sectors changes. Its writers are free, and each one's steps fail as `damaged` until it begins another write.
 - Only a format mends damage, and that loses every sector.
